@@ -1,0 +1,21 @@
+# Notes
+
+## Open questions
+SPEC.md is a brief, so these were decided here. The laboratory should confirm them.
+
+- **Does the last piece cost a saw cut?** Here the saw takes its full width, or whatever is left if
+  that is less. So two 55 mm pieces come out of 113 mm with a 3 mm saw. A laboratory that trims the
+  ends of its bars has to cut the trimmings as pieces.
+- **What makes a piece's condition suitable?** Here its whole history has to match, in order, one of
+  the conditions that the test lists. An extra treatment is never assumed to be harmless.
+- **Can one result predict another?** Here it can't: any test may pass or fail, whatever happened
+  before. A branch depends only on the test just before it.
+- **Is size more than length?** Here it isn't. Pieces are cut across the bar, and never along it.
+
+## Rules that must always hold
+1. At every cut, the piece, the remainder and the saw loss add up exactly to the original length.
+2. A destroyed specimen is never used again: not cut, treated or tested.
+3. A piece inherits the treatments that its parent had before the cut, and none from after it.
+4. A test never accepts a piece of the wrong length or in the wrong condition.
+5. The shortest bar is enough whichever tests fail, and no shorter bar is.
+6. A plan passes only if it works on every branch, and every problem reported is on a real branch.
