@@ -28,3 +28,40 @@ test "a piece inherits the treatments from before the cut only" {
   piece.treat("aged")
   expect bar.history == ["quenched", "tempered"] and piece.history == ["quenched", "aged"]
 }
+
+fn method(conditions: Conditions, effect: Effect) -> Method {
+  Method { name: "bend", shortest: 100, longest: 120, conditions, effect }
+}
+
+test "both ends of a test's range of lengths are allowed" {
+  harmless = method(:unrestricted, :leaves([]))
+  var short = Piece.untreated(99.999), long = Piece.untreated(120.001)
+  var fitting = Piece.untreated(Mm(each(100, 120)))
+  expect short.undergo(harmless, 1) == [:too_short(99.999, 100)]
+  expect long.undergo(harmless, 1) == [:too_long(120.001, 120)]
+  expect fitting.undergo(harmless, 1) == []
+}
+
+test "a condition is the whole history, in order" {
+  history: History = each(["b", "a"], ["a"], ["a", "b", "b"], ["c", "a", "b"])
+  var piece = Piece.untreated(100)
+  for treatment in history { piece.treat(treatment) }
+  expect piece.undergo(method(:one_of([["a", "b"]]), :destroys), 1)
+    == [:wrong_condition(history, [["a", "b"]])]
+}
+
+test "a bent piece is no longer untreated" {
+  bend = method(:one_of([[]]), :leaves(["bent"]))
+  var piece = Piece.untreated(100)
+  expect piece.undergo(bend, 1) == []
+  expect piece.undergo(bend, 2) == [:wrong_condition(["bent"], [[]])]
+}
+
+test "a destroyed piece can't be cut, treated or tested" {
+  tensile = method(:unrestricted, :destroys)
+  var piece = Piece.untreated(100)
+  expect piece.undergo(tensile, 4) == []
+  expect piece.cut(1, 0, 5) fails Fault.spent(:destroyed(4))
+  expect piece.treat("aged") fails Fault.spent(:destroyed(4))
+  expect piece.undergo(tensile, 7) == [:spent(:destroyed(4))]
+}
