@@ -1,0 +1,145 @@
+// Turns a plan's text into steps. It refuses what's wrong on its face, such as an unknown name, and
+// leaves what depends on a piece's state to the checker.
+import ./declarations { Declarations }
+import ./plan { Action, PieceId, Plan, Step, TestRun }
+import ./words { mistake }
+
+pub data Invalid { line: Int, message: Text }
+
+type Parser {
+  declared: Declarations = Declarations.new(),
+  pieces: Map<Text, PieceId> = Map(),
+  steps: List<Step> = [],
+  open_ifs: List<OpenIf> = [],
+  is_reachable: Bool = true,
+}
+
+// `arm_start` is the position of the `if_failed` or the `otherwise` whose arm is being read.
+type OpenIf { line: Int, arm_start: Size, failure_goes_on: Bool = false }
+
+pub fn parse(text: Str) -> Plan {
+  var parser = Parser {}
+  lines = text.lines()
+  for index, line in lines {
+    parser.add_line(words.of_line(line), index + 1) catch e {
+      fail Invalid { line: index + 1, message: e.message }
+    }
+  }
+
+  if parser.open_ifs.last() is some(open) {
+    fail Invalid { line: open.line, message: "this 'if failed' has no 'end'" }
+  }
+
+  parser.finish() catch e {
+    fail Invalid { line: max(lines.size, 1), message: e.message }
+  }
+}
+
+fn Parser.finish(self) -> Plan {
+  if @declared.unfinished_test() is some(name) { fail mistake("test {name} has no 'end'") }
+  saw = @declared.saw else fail mistake("the plan needs a 'saw' line")
+  bar = @declared.bar else fail mistake("the plan needs a 'bar' line")
+  if @steps.is_empty() { fail mistake("the plan has no steps") }
+  Plan { saw, bar_length: bar.length, names: @pieces.keys(), steps: @steps }
+}
+
+fn Parser.add_line(edit self, line: [Str], number: Int) {
+  keyword = line.first() else return
+  if @declared.accepts(keyword) {
+    if not @steps.is_empty() {
+      fail mistake("'{keyword}' has to come before the first step")
+    }
+
+    @declared.add_line(line)
+    if @declared.bar is some(bar) { @pieces[bar.name] = plan.bar }
+    return
+  }
+
+  if not @is_reachable and keyword is not "else" | "end" {
+    fail mistake("this line is never reached, since every branch has stopped")
+  }
+
+  match line {
+    ["cut", size, "mm", "from", parent_name, "as", ..] => {
+      length = words.positive_length(size)
+      parent = @piece(parent_name)
+      for name in words.names(line[6..]) {
+        @add(number, :use(parent, :cut(@new_piece(name), length)))
+      }
+    }
+    ["cut", ..] => fail mistake("expected 'cut LENGTH mm from PIECE as NAME, ...'")
+    ["apply", treatment, "to", ..] => {
+      [name] = @declared.treatments_in([treatment]) else fail mistake("expected one treatment")
+      for piece in @piece_list(line[3..]) { @add(number, :use(piece, :treat(name))) }
+    }
+    ["apply", ..] => fail mistake("expected 'apply TREATMENT to PIECE, ...'")
+    ["run", name, "on", ..] => {
+      method = @declared.method(name)
+      for piece in @piece_list(line[3..]) { @add(number, :use(piece, :run(method))) }
+    }
+    ["run", ..] => fail mistake("expected 'run TEST on PIECE, ...'")
+    ["if", "failed"] => @open_if(number)
+    ["if", ..] => fail mistake("expected 'if failed'")
+    ["else"] => @start_else(number)
+    ["end"] => @close_if(number)
+    ["stop"] => {
+      @add(number, :stop)
+      @is_reachable = false
+    }
+    ["else" | "end" | "stop", ..] => fail mistake("'{keyword}' has to be alone on its line")
+    else => fail mistake("'{keyword}' isn't a step: expected 'cut', 'apply', 'run', 'if' or 'stop'")
+  }
+}
+
+fn Parser.add(edit self, line: Int, take action: Action) { @steps.push(Step { line, action }) }
+
+fn Parser.piece(self, name: Str) -> PieceId {
+  @pieces.get(name) else fail mistake("'{name}' is neither the bar nor a piece that's cut above")
+}
+
+fn Parser.piece_list(self, list: [Str]) -> List<PieceId> {
+  var seen = Set<PieceId>()
+  for name in words.names(list) {
+    piece = @piece(name)
+    if seen.has(piece) { fail mistake("'{name}' is listed twice") }
+    seen.add(piece)
+  }
+
+  seen.keys()
+}
+
+fn Parser.new_piece(edit self, name: Str) -> PieceId {
+  if @pieces.has(name) { fail mistake("there is already a piece named '{name}'") }
+  id = @pieces.size
+  @pieces[name] = id
+  id
+}
+
+fn Parser.open_if(edit self, line: Int) {
+  some(Step { line: run_line, action: :use(_, :run(method)) }) =
+    @steps.last() else fail mistake("'if failed' has to come straight after a 'run' line")
+  test = TestRun { name: method.name, line: run_line }
+  @open_ifs.push(OpenIf { line, arm_start: @steps.size })
+  @add(line, :if_failed(test, 0))
+}
+
+fn Parser.start_else(edit self, line: Int) {
+  edit open = @open_ifs.last() else fail mistake("this 'else' has no 'if failed'")
+  :if_failed(_, skip) =
+    edit @steps[open.arm_start].action else fail mistake("this 'if failed' already has an 'else'")
+  skip = @steps.size - open.arm_start
+  open.arm_start = @steps.size
+  open.failure_goes_on = @is_reachable
+  @is_reachable = true
+  @add(line, :otherwise(0))
+}
+
+fn Parser.close_if(edit self, line: Int) {
+  innermost = @open_ifs.last() else fail mistake("this 'end' has no 'if failed'")
+  if @steps[innermost.arm_start].action is :if_failed(_, _) { @start_else(line) }
+
+  open = @open_ifs.pop() else panic("it was there just above")
+  @steps[open.arm_start].action = :otherwise(@steps.size - open.arm_start - 1)
+  @is_reachable = @is_reachable or open.failure_goes_on
+  @add(line, :end)
+}

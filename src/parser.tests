@@ -1,0 +1,53 @@
+import ./samples { sample }
+
+fn actions(steps: Str) -> List<Action> { parse(sample(steps)).steps.map(step => step.action) }
+
+test "a line has a step for each piece that it lists" {
+  text = sample("cut 55 mm from b as x, y  # two;;apply aged to y,b")
+  parsed = parse(each(text, "\u{feff}" + text.replace("\n", "\r\n")))
+  expect parsed.saw == 3 and parsed.bar_length is none and parsed.names == ["b", "x", "y"]
+  expect parsed.steps == [
+    Step { line: 101, action: :use(0, :cut(1, 55)) },
+    Step { line: 101, action: :use(0, :cut(2, 55)) },
+    Step { line: 103, action: :use(2, :treat("aged")) },
+    Step { line: 103, action: :use(0, :treat("aged")) },
+  ]
+}
+
+test "a branch knows how far to skip, with or without an else" {
+  test = TestRun { name: "scan", line: 101 }
+  aged: Action = :use(0, :treat("aged"))
+  expect actions("run scan on b; if failed; stop; end")[1..]
+    == [:if_failed(test, 2), :stop, :otherwise(0), :end]
+  expect actions("run scan on b; if failed; else; apply aged to b; stop; end")[1..]
+    == [:if_failed(test, 1), :otherwise(2), aged, :stop, :end]
+}
+
+test "each mistake in a step is named, with its line" {
+  unreached = "this line is never reached, since every branch has stopped"
+  (steps, line, message) = each(
+    ("cut 5 in from b as x", 101, "expected 'cut LENGTH mm from PIECE as NAME, ...'"),
+    ("cut 5 mm from x as x", 101, "'x' is neither the bar nor a piece that's cut above"),
+    ("cut 5 mm from b as x; cut 5 mm from b as x", 102, "there is already a piece named 'x'"),
+    ("cut 5 mm from b as b", 101, "there is already a piece named 'b'"),
+    ("apply agd to b", 101, "'agd' isn't listed in a 'treatments' line above"),
+    ("apply aged,bent to b", 101, "expected one treatment"),
+    ("run pul on b", 101, "no test is named 'pul'"),
+    ("run scan on b, b", 101, "'b' is listed twice"),
+    ("run scan on b; saw 1 mm", 102, "'saw' has to come before the first step"),
+    ("apply aged to b; if failed", 102, "'if failed' has to come straight after a 'run' line"),
+    ("run scan on b; if failed; stop", 102, "this 'if failed' has no 'end'"),
+    ("run scan on b; if failed; else; else", 104, "this 'if failed' already has an 'else'"),
+    ("else", 101, "this 'else' has no 'if failed'"),
+    ("end", 101, "this 'end' has no 'if failed'"),
+    ("stop now", 101, "'stop' has to be alone on its line"),
+    ("stop; run scan on b", 102, unreached),
+    ("run scan on b; if failed; stop; else; stop; end; stop", 107, unreached),
+    ("test t", 101, "test t has no 'end'"),
+    ("# nothing", 101, "the plan has no steps"),
+  )
+  expect parse(sample(steps)) fails Invalid { line, message }
+}
+
+expect parse("") fails Invalid { line: 1, message: "the plan needs a 'saw' line" }
+expect parse("saw 3 mm\nstop") fails Invalid { line: 2, message: "the plan needs a 'bar' line" }
