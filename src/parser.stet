@@ -1,7 +1,7 @@
 // Turns a plan's text into steps. It refuses what's wrong on its face, such as an unknown name, and
 // leaves what depends on a piece's state to the checker.
 import ./declarations { Declarations }
-import ./plan { Action, PieceId, Plan, Step, TestRun }
+import ./plan { Action, PieceId, Plan, Step }
 import ./words { mistake }
 
 pub data Invalid { line: Int, message: Text }
@@ -116,11 +116,10 @@ fn Parser.new_piece(edit self, name: Str) -> PieceId {
 }
 
 fn Parser.open_if(edit self, line: Int) {
-  some(Step { line: run_line, action: :use(_, :run(method)) }) =
+  some(Step { line: test_line, action: :use(_, :run(_)) }) =
     @steps.last() else fail mistake("'if failed' has to come straight after a 'run' line")
-  test = TestRun { name: method.name, line: run_line }
   @open_ifs.push(OpenIf { line, arm_start: @steps.size })
-  @add(line, :if_failed(test, 0))
+  @add(line, :if_failed(test_line, 0))
 }
 
 fn Parser.start_else(edit self, line: Int) {

@@ -15,12 +15,11 @@ test "a line has a step for each piece that it lists" {
 }
 
 test "a branch knows how far to skip, with or without an else" {
-  test = TestRun { name: "scan", line: 101 }
   aged: Action = :use(0, :treat("aged"))
   expect actions("run scan on b; if failed; stop; end")[1..]
-    == [:if_failed(test, 2), :stop, :otherwise(0), :end]
+    == [:if_failed(101, 2), :stop, :otherwise(0), :end]
   expect actions("run scan on b; if failed; else; apply aged to b; stop; end")[1..]
-    == [:if_failed(test, 1), :otherwise(2), aged, :stop, :end]
+    == [:if_failed(101, 1), :otherwise(2), aged, :stop, :end]
 }
 
 test "each mistake in a step is named, with its line" {

@@ -17,12 +17,12 @@ pub data Step { line: Int, action: Action }
 // after its `otherwise`, which in turn lands on the `end`.
 pub type Action =
   | use(PieceId, Work)
-  | if_failed(test: TestRun, skip: Size)
+  | if_failed(test_line: Int, skip: Size)
   | otherwise(skip: Size)
   | end
   | stop
 
 pub type Work = cut(new_piece: PieceId, length: PositiveLength) | treat(Text) | run(Frozen<Method>)
 
-// The `run` line that a branch depends on.
-pub data TestRun { name: Text, line: Int }
+// The result of the `run` on a line, which decides a branch.
+pub data Outcome { test_line: Int, failed: Bool }

@@ -1,0 +1,55 @@
+import ./parser
+import ./samples { sample }
+
+// Each problem's line, trouble and route. A route is the lines of its tests, negated if they
+// failed.
+fn problems(steps: Str, bar_length: Length = 1000) -> List<(Int, Trouble, List<Int>)> {
+  check(parser.parse(sample(steps)), bar_length).map(problem => {
+    route = problem.route.map(step => if step.failed { -step.test_line } else { step.test_line })
+    (problem.line, problem.trouble, route)
+  })
+}
+
+const first_pull = "cut 100 mm from b as x; run pull on x"
+
+test "a retest needs a new specimen" {
+  expect problems("{first_pull}; if failed; cut 100 mm from b as y; run pull on y; end") == []
+  expect problems("{first_pull}; if failed; run pull on x; end")
+    == [(104, :unfit(:spent(:destroyed(102))), [-102])]
+}
+
+test "a retest needs steel, and a piece that couldn't be cut isn't reported again" {
+  retest = "{first_pull}; if failed; cut 100 mm from b as y; run pull on y; end"
+  expect problems(retest, 203) == []
+  expect problems(retest, 202.999) == [(104, :unfit(:too_short(99.999, 100)), [-102])]
+}
+
+test "a spare that one retest took is gone for the next" {
+  expect problems(
+    "cut 100 mm from b as s; {first_pull}; if failed; run pull on s; end; run scan on b; if failed; run pull on s; end"
+  ) == [(109, :unfit(:spent(:destroyed(105))), [-103, -107])]
+}
+
+test "a piece from one arm isn't there after the other" {
+  expect problems("{first_pull}; if failed; cut 100 mm from b as y; end; run pull on y")
+    == [(106, :not_cut, [102])]
+  expect problems("{first_pull}; if failed; cut 100 mm from b as y; else; stop; end; run pull on y")
+    == []
+}
+
+test "a treatment on one branch reaches the pieces that are cut later, and no others" {
+  expect problems(
+    "cut 100 mm from b as x; run scan on b; if failed; apply aged to b; end; cut 100 mm from b as y; run pull on x, y"
+  ) == [(107, :unfit(:wrong_condition(["aged"], [[]])), [-102])]
+}
+
+test "a problem on every branch names none" {
+  expect problems(
+    "{first_pull}; if failed; cut 9 mm from b as y; end; cut 99 mm from b as z; run pull on z"
+  ) == [(107, :unfit(:too_short(99, 100)), [])]
+}
+
+test "a cut piece has only its own length to give" {
+  expect problems("cut 112 mm from b as x; cut 55 mm from x as p, q, r")
+    == [(102, :unfit(:too_short(54, 55)), []), (102, :unfit(:spent(:ran_out(102))), [])]
+}
