@@ -1,0 +1,85 @@
+// These tests run the real main on a simulated machine.
+import server/scenarios { CommandResult, run_command, write_file }
+import ./samples { sample }
+
+const retest = "cut 100 mm from b as x; run pull on x; if failed; cut 100 mm from b as y; end"
+
+fn with_tool(scene: fn()) { scenarios.run(main, autostart: false, scene) }
+
+test "a plan that works" with scenarios {
+  with_tool(() => {
+    write_file("plan", sample(retest))
+    expect run_command("plan")
+      == CommandResult { stdout: "The plan works on every branch.\nShortest bar: 203 mm.\n" }
+  })
+}
+
+test "the bar's length comes from the plan, unless the command gives one" with scenarios {
+  with_tool(() => {
+    write_file("plan", sample(retest).replace("bar b", "bar b 150 mm"))
+    expect run_command("plan") == CommandResult {
+      exit_code: 1,
+      stdout: """
+        line 104: can't cut y from b: it is 47 mm long, and has to be at least 100 mm
+          when pull fails at line 102
+
+        The plan has 1 problem.
+        Shortest bar: 203 mm. The 150 mm bar is 53 mm too short.
+
+        """,
+    }
+
+    longer = run_command("plan --bar 210.5")
+    expect longer.exit_code == 0 and longer.stdout.contains("The 210.5 mm bar has 7.5 mm to spare.")
+  })
+}
+
+test "each kind of problem has its own words" with scenarios {
+  steps = [
+    "cut 100 mm from b as x; run bend on x; if failed; cut 55 mm from x as y; end",
+    "run notch on y; apply aged to y",
+    "cut 200 mm from b as z; run bend on z; cut 200 mm from z as w; run scan on z",
+    "cut 201 mm from w as p, q",
+  ]
+  expected = """
+    line 106: can't run notch on y: it is cut at line 104, which is skipped
+      when bend passes at line 102
+    line 106: can't run notch on y: it is bent, and has to be quenched then tempered
+      when bend fails at line 102
+    line 107: can't apply aged to y: it is cut at line 104, which is skipped
+      when bend passes at line 102
+    line 107: can't apply aged to y: it was destroyed by notch at line 106
+      when bend fails at line 102
+    line 109: can't run bend on z: it is 200 mm long, and has to be at most 150 mm
+    line 111: can't run scan on z: the last of it was used at line 110
+    line 112: can't cut p from w: it is 200 mm long, and has to be at least 201 mm
+    line 112: can't cut q from w: it already ran out at line 112
+
+    The plan has 8 problems.
+    Shortest bar: 303 mm.
+
+    """
+  with_tool(() => {
+    expect run_command("-", input: sample(steps.join(";")))
+      == CommandResult { exit_code: 1, stdout: expected }
+  })
+}
+
+fn refusal(message: Str) -> CommandResult {
+  CommandResult { exit_code: 2, stderr: "steelplan: {message}\n" }
+}
+
+test "input that can't be checked exits with 2" with scenarios {
+  with_tool(() => {
+    write_file("binary", [u8(0xff)])
+    expect run_command("binary") == refusal("the plan isn't UTF-8 text")
+    expect run_command("missing") == refusal("\"missing\": no such file or folder")
+    expect run_command("-", input: sample("run pul on b"))
+      == refusal("line 101: no test is named 'pul'")
+    expect run_command("-", input: sample("cut 9000000000000000 mm from b as x, y"))
+      == refusal("line 101: the lengths add up to too much to count")
+    for arguments in ["", "- --bar 0", "- --bar -5", "- --bar 1.0001", "- --bar long"] {
+      expect run_command(arguments, input: sample(retest)).exit_code == 2
+    }
+  })
+}

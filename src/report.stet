@@ -1,0 +1,74 @@
+// Puts the findings into words.
+import ./cases { Trouble }
+import ./checker { Problem }
+import ./length { Length, show }
+import ./piece { History }
+import ./plan { Outcome, PieceId, Plan }
+
+pub type Reporter { names: [Text], test_at: Map<Int, Text>, cut_line: Map<PieceId, Int> }
+
+pub fn Reporter.new(of: Plan) -> Reporter {
+  var test_at = Map<Int, Text>(), cut_line = Map<PieceId, Int>()
+  for step in of.steps {
+    if step.action is :use(_, :run(method)) { test_at[step.line] = method.name }
+    if step.action is :use(_, :cut(piece, _)) { cut_line[piece] = step.line }
+  }
+
+  Reporter { names: of.names, test_at, cut_line }
+}
+
+pub fn Reporter.problem(self, problem: Problem) -> Text {
+  name = @names[problem.piece]
+  attempt = match problem.work {
+    :cut(new_piece, _) => "cut {@names[new_piece]} from {name}"
+    :treat(treatment) => "apply {treatment} to {name}"
+    :run(method) => "run {method.name} on {name}"
+  }
+
+  branch = if problem.route.is_empty() { "" } else { "  when {@route(problem.route)}\n" }
+  "line {problem.line}: can't {attempt}: {@reason(problem.piece, problem.trouble)}\n{branch}"
+}
+
+fn Reporter.reason(self, piece: PieceId, trouble: Trouble) -> Text {
+  :unfit(fault) = trouble else return "it is cut at line {@cut_line[piece]}, which is skipped"
+  match fault {
+    :spent(:destroyed(line)) => "it was destroyed by {@test_at[line]} at line {line}"
+    :spent(:used_up(line)) => "the last of it was used at line {line}"
+    :spent(:ran_out(line)) => "it already ran out at line {line}"
+    :too_short(has, needs) => "it is {show(has)} long, and has to be at least {show(needs)}"
+    :too_long(has, limit) => "it is {show(has)} long, and has to be at most {show(limit)}"
+    :wrong_condition(has, needs) => {
+      "it is {condition(has)}, and has to be {needs.map(need => condition(need)).join(", or ")}"
+    }
+  }
+}
+
+fn Reporter.route(self, route: [Outcome]) -> Text {
+  outcomes = route.map(outcome => {
+    verb = if outcome.failed { "fails" } else { "passes" }
+    "{@test_at[outcome.test_line]} {verb} at line {outcome.test_line}"
+  })
+
+  outcomes.join(", and ")
+}
+
+fn condition(history: History) -> Text {
+  if history.is_empty() { "untreated" } else { history.join(" then ") }
+}
+
+// `given` is the length of the bar that was checked, if that wasn't the shortest.
+pub fn summary(problem_count: Size, shortest: Length, given: Length?) -> Text {
+  verdict = if problem_count == 0 {
+    "The plan works on every branch."
+  } else {
+    "The plan has {problem_count.with_noun("problem", "problems")}."
+  }
+
+  margin = match given {
+    none => ""
+    some(bar) if bar < shortest => " The {show(bar)} bar is {show(shortest - bar)} too short."
+    some(bar) => " The {show(bar)} bar has {show(bar - shortest)} to spare."
+  }
+
+  "{verdict}\nShortest bar: {show(shortest)}.{margin}\n"
+}
