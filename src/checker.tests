@@ -1,3 +1,5 @@
+import random
+import ./model
 import ./parser
 import ./samples { sample }
 
@@ -52,4 +54,42 @@ test "a problem on every branch names none" {
 test "a cut piece has only its own length to give" {
   expect problems("cut 112 mm from b as x; cut 55 mm from x as p, q, r")
     == [(102, :unfit(:too_short(54, 55)), []), (102, :unfit(:spent(:ran_out(102))), [])]
+}
+
+// Checks a random plan both ways, and returns the kinds of problem that it has.
+fn compare_with_model(seed: u64) -> List<Kind> {
+  var rng = random.new(seed)
+  sketch = model.random_sketch(edit rng)
+  bar_length = Length(1 + rng.below(45))
+  found = check(parser.parse(sketch.text()), bar_length)
+  branches = sketch.every_branch(bar_length)
+
+  // Whatever goes wrong on any branch is reported, once.
+  expected = Set.of(
+    branches.flat_map(branch => branch.findings.map(((line, trouble)) => (line, kind_of(trouble))))
+  )
+  reported = found.map(problem => (problem.line, kind_of(problem.trouble)))
+  expect Set.of(reported) == expected and reported.size == expected.size
+
+  // Some branch fits each report's route, and all that fit it have just that trouble.
+  for problem in found {
+    fitting = branches.filter(branch => {
+      branch.reached.has(problem.line)
+        and problem.route.all(outcome => branch.failing.has(outcome.test_line) == outcome.failed)
+    })
+
+    expect not fitting.is_empty()
+    expect fitting.all(branch => branch.findings.has((problem.line, problem.trouble)))
+  }
+
+  found.map(problem => kind_of(problem.trouble))
+}
+
+test "one pass finds what following every branch finds" (seed: u64) { _ = compare_with_model(seed) }
+
+test "so it does on many fixed plans, which between them have every kind of problem" {
+  set_time_limit(120s)
+  results = List.filled_by(3000, seed => compare_with_model(u64(seed)))
+  expect results.count(kinds => kinds.is_empty()) >= 100
+  for kind in Kind.all { expect results.count(kinds => kinds.has(kind)) >= 100 }
 }

@@ -1,3 +1,6 @@
+import random
+import ./checker
+import ./model
 import ./parser
 import ./samples { sample }
 
@@ -33,4 +36,23 @@ test "a branch that stops doesn't need the steel for later steps" {
 test "lengths that overflow are refused" {
   expect shortest("cut 9000000000000000 mm from b as x") == 9_000_000_000_000_000
   expect shortest("cut 9000000000000000 mm from b as x, y") fails TooLong { line: 101 }
+}
+
+// The troubles that the bar itself has, on any branch of the model.
+fn troubles_of_bar(sketch: model.Sketch, bar: Mm) -> List<checker.Kind> {
+  findings = sketch.every_branch(bar).flat_map(branch => branch.findings)
+  findings
+    .filter(((line, _)) => sketch.lines[line - 101] is :cut(0, _, _) | :apply(0, _) | :run(0, _))
+    .map(((_, trouble)) => checker.kind_of(trouble))
+}
+
+test "in the model, the shortest bar never runs out, and a hair less does" (seed: u64) {
+  var rng = random.new(seed)
+  sketch = model.random_sketch(edit rng)
+  bar = shortest_bar(parser.parse(sketch.text()))
+  troubles = troubles_of_bar(sketch, bar)
+  expect not troubles.has(:shortage)
+
+  // A plan that goes on with a destroyed bar fails for that reason, at any length.
+  if not troubles.has(:destroyed) { expect troubles_of_bar(sketch, bar - 0.001).has(:shortage) }
 }

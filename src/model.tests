@@ -1,0 +1,185 @@
+// Random plans, and a slow, plain model that follows one branch of them at a time. It shares only
+// the types of its findings with the program.
+import random
+import ./cases { Trouble }
+import ./length { Mm }
+
+pub type Line =
+  | cut(parent: Int, piece: Int, length: Int)
+  | apply(piece: Int, treatment: Text)
+  | run(piece: Int, test: Test)
+  | if_failed
+  | otherwise
+  | end
+  | stop
+
+pub table Test | low: Int | high: Int? | conditions: Str    | effect: Str {
+  pull         | 2        | 4          | "untreated"        | "destroys"
+  notch        | 1        | none       | "a, b|b"           | "destroys"
+  bend         | 3        | 9          | "untreated|a"      | "leaves b"
+  scan         | 2        | none       | "any"              | "harmless"
+  probe        | 1        | 20         | "a|a, a|untreated" | "harmless"
+}
+
+// The steps start at line 101, and the bar is piece 0.
+pub data Sketch { saw: Int, lines: List<Line> = [], pieces: Int = 1 }
+
+pub fn random_sketch(edit rng: random.Rng) -> Sketch {
+  var sketch = Sketch { saw: rng.below(3) }
+  _ = sketch.add_block(edit rng, 1 + rng.below(14))
+  sketch
+}
+
+// Returns whether any branch goes on after the block.
+fn Sketch.add_block(edit self, edit rng: random.Rng, size: Int) -> Bool {
+  for _ in 0..size {
+    piece = if rng.below(2) == 0 { 0 } else { rng.below(@pieces) }
+    test = if piece == 0 and rng.below(4) > 0 { Test.scan } else { Test.all[rng.below(5)] }
+    match rng.below(10) {
+      0..=3 => {
+        @lines.push(:cut(piece, @pieces, 1 + rng.below(6)))
+        @pieces += 1
+      }
+      4 | 5 => @lines.push(:apply(piece, if rng.below(2) == 0 { "a" } else { "b" }))
+      6..=8 if @test_lines().size < 6 => {
+        @lines.extend([:run(piece, test), :if_failed])
+        failure_goes_on = @add_arm(edit rng)
+        has_else = rng.below(2) == 0
+        if has_else { @lines.push(:otherwise) }
+        pass_goes_on = not has_else or @add_arm(edit rng)
+        @lines.push(:end)
+        if not failure_goes_on and not pass_goes_on { return false }
+      }
+      else => @lines.push(:run(piece, test))
+    }
+  }
+
+  true
+}
+
+fn Sketch.add_arm(edit self, edit rng: random.Rng) -> Bool {
+  if not @add_block(edit rng, rng.below(4)) { return false }
+  if rng.below(6) > 0 { return true }
+  @lines.push(:stop)
+  false
+}
+
+pub fn Sketch.text(self) -> Text {
+  var text = "saw {@saw} mm\nbar p0\ntreatments a, b\n"
+  for test in Test.all {
+    range = if test.high is some(high) { "{test.low} to {high}" } else { "at least {test.low}" }
+    text.add("test {test.name}\nlength {range} mm\n{test.effect}\n")
+    for condition in test.conditions.split('|') { text.add("condition {condition}\n") }
+    text.add("end\n")
+  }
+
+  text.add("\n".repeat(100 - text.count("\n")))
+  text + @lines.map(line => line.text()).join("\n")
+}
+
+fn Line.text(self) -> Text {
+  match self {
+    :cut(parent, piece, length) => "cut {length} mm from p{parent} as p{piece}"
+    :apply(piece, treatment) => "apply {treatment} to p{piece}"
+    :run(piece, test) => "run {test.name} on p{piece}"
+    :if_failed => "if failed"
+    :otherwise => "else"
+    :end => "end"
+    :stop => "stop"
+  }
+}
+
+// The lines of the tests that decide a branch.
+fn Sketch.test_lines(self) -> List<Int> {
+  var found = List<Int>()
+  for index, line in @lines {
+    if line is :if_failed { found.push(100 + index) }
+  }
+
+  found
+}
+
+// A piece that couldn't be cut is there with no steel, as none.
+pub data Steel { length: Mm, history: List<Text>, spent: Trouble? = none }
+
+pub data Branch {
+  failing: List<Int>,
+  reached: List<Int> = [],
+  findings: List<(Int, Trouble)> = [],
+  pieces: Map<Int, Steel?> = Map(),
+  sawdust: Mm = 0,
+}
+
+pub fn Sketch.every_branch(self, bar: Mm) -> List<Branch> {
+  var choices: List<List<Int>> = [[]]
+  for line in @test_lines() { choices = choices + choices.map(failing => failing + [line]) }
+  choices.map(failing => @follow(failing, bar))
+}
+
+pub fn Sketch.follow(self, failing: [Int], bar: Mm) -> Branch {
+  var branch = Branch { failing }, is_taken = List<Bool>()
+  branch.pieces[0] = Steel { length: bar, history: [] }
+  for index, line in @lines {
+    number = 101 + index
+    match line {
+      :if_failed => is_taken.push(failing.has(number - 1))
+      :otherwise => is_taken[is_taken.size - 1] = not is_taken[is_taken.size - 1]
+      :end => _ = is_taken.pop()
+      _ if is_taken.has(false) => {}
+      :stop => break
+      :cut(piece, _, _) | :apply(piece, _) | :run(piece, _) => {
+        branch.reached.push(number)
+        if line is :cut(_, new_piece, _) { branch.pieces[new_piece] = none }
+        branch.perform(line, piece, number, Mm(@saw))
+      }
+    }
+  }
+
+  branch
+}
+
+fn Branch.perform(edit self, line: Line, piece: Int, number: Int, saw: Mm) {
+  entry = @pieces.get(piece) else return @findings.push((number, :not_cut))
+  var steel = entry else return
+  if steel.spent is some(trouble) { return @findings.push((number, trouble)) }
+
+  if line is :apply(_, treatment) { steel.history.push(treatment) }
+  if line is :run(_, test) {
+    for trouble in steel.troubles(test) { @findings.push((number, trouble)) }
+    if test.effect == "destroys" { steel.spent = :unfit(:spent(:destroyed(number))) }
+    if test.effect == "leaves b" { steel.history.push("b") }
+  }
+
+  if line is :cut(_, new_piece, length) {
+    if steel.length < Mm(length) {
+      @findings.push((number, :unfit(:too_short(steel.length, Mm(length)))))
+      steel.spent = :unfit(:spent(:ran_out(number)))
+    } else {
+      @pieces[new_piece] = Steel { length: Mm(length), history: steel.history }
+      behind = steel.length - Mm(length)
+      steel.length = if behind > saw { behind - saw } else { 0 }
+      @sawdust += behind - steel.length
+      if behind <= saw { steel.spent = :unfit(:spent(:used_up(number))) }
+    }
+  }
+
+  @pieces[piece] = steel
+}
+
+fn Steel.troubles(self, test: Test) -> List<Trouble> {
+  var found = List<Trouble>()
+  if @length < Mm(test.low) { found.push(:unfit(:too_short(@length, Mm(test.low)))) }
+  if test.high is some(high) and @length > Mm(high) {
+    found.push(:unfit(:too_long(@length, Mm(high))))
+  }
+
+  accepted = test.conditions.split('|').list().map(condition => {
+    condition.split_text(", ").list().filter(word => word != "untreated").map(word => Text(word))
+  })
+
+  if test.conditions != "any" and not accepted.has(@history) {
+    found.push(:unfit(:wrong_condition(@history, accepted)))
+  }
+
+  found
+}
