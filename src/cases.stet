@@ -1,7 +1,7 @@
 // The states that one piece can be in at one point of a plan, over all the branches that get there.
-import ./piece { Fault, Piece }
-import ./plan { Outcome, Work }
-import ./length { Length }
+import ./length { Length, Mm }
+import ./piece { Fault, History, Piece }
+import ./plan { Outcome, Plan, Work }
 
 pub type State =
   | not_cut
@@ -45,21 +45,73 @@ pub fn join(test_line: Int, on_failure: [Case], on_pass: [Case]) -> List<Case> {
 
   passed = on_pass.map(case => case.after(Outcome { test_line, failed: false }))
   failed = on_failure.map(case => case.after(Outcome { test_line, failed: true }))
-  reduce(passed + failed)
+  passed + failed
 }
 
 fn Case.after(self, outcome: Outcome) -> Case { Case { state: @state, route: @route + [outcome] } }
 
-// Drops the cases that can't show a problem that the others don't.
-pub fn reduce(take cases: List<Case>) -> List<Case> {
+// Keeps a piece's cases few, however many branches there are. `hopeful` has each history that a
+// test accepts, or may accept after more treatments.
+pub type Pruner { hopeful: Set<History> }
+
+// Cases in one group meet the same kinds of trouble from here on, but for their lengths.
+type Group = not_cut | lost | destroyed | out_of_steel | hopeful(History) | hopeless
+
+pub fn Pruner.new(of: Plan) -> Pruner {
+  var hopeful = Set<History>()
+  for step in of.steps {
+    :use(_, :run(method)) = step.action else continue
+    :one_of(accepted) = method.conditions else continue
+    for history in accepted {
+      for size in 0..=history.size { hopeful.add(copy history[..size]) }
+    }
+  }
+
+  Pruner { hopeful }
+}
+
+// Drops the cases that can't show a kind of problem that the others don't.
+pub fn Pruner.prune(self, take cases: List<Case>) -> List<Case> {
   // If every branch leads to the same state, a report needn't name any of them.
   if cases.all(case => case.state == cases[0].state) { return [Case { state: cases[0].state }] }
 
+  // Ties then go to the route that's quickest to read.
   cases.sort_by(case => case.route.size)
   var kept = List<Case>()
-  for case in take cases {
-    if not kept.any(other => other.state == case.state) { kept.push(case) }
+  for _, alike in cases.group_by(case => @group(case.state)) {
+    for index in extremes(alike) { kept.push(alike[index]) }
   }
 
   kept
+}
+
+fn Pruner.group(self, state: State) -> Group {
+  match state {
+    :not_cut => :not_cut
+    :lost => :lost
+    :exists(piece) => match piece.spent {
+      some(:destroyed(_)) => :destroyed
+      some(:used_up(_) | :ran_out(_)) => :out_of_steel
+      none if @hopeful.has(piece.history) => :hopeful(piece.history)
+      none => :hopeless
+    }
+  }
+}
+
+// Returns the positions of the cases that stand for a group. If any case is too short or too long
+// for a later step, the shortest or the longest is. One with a different past is kept as well, so
+// that cases which all look the same really are the same on every branch.
+fn extremes(alike: [Case]) -> Set<Int> {
+  pieces = alike.filter_map(case => if case.state is :exists(piece) { piece } else { none })
+  shortest = pieces.find_min_by(piece => piece.length) else return Set.of([0])
+  longest = pieces.find_min_by(piece => -Mm(piece.length)) else panic("there is a shortest")
+  different = pieces.find_where(piece => {
+    if piece.spent is none {
+      piece.history != pieces[shortest].history
+    } else {
+      piece.spent != pieces[shortest].spent
+    }
+  })
+
+  Set.of([shortest, longest, different else shortest])
 }

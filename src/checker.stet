@@ -3,7 +3,7 @@
 // A plan with n retests has 2^n branches, so they aren't followed one by one. A step's effect
 // depends on just the piece that it's given, and any test may pass or fail. So it's exact to keep
 // each piece's cases apart from the others', and to join them at the end of each `if failed`.
-import ./cases { Case, Trouble }
+import ./cases { Case, Pruner, Trouble }
 import ./length { Length }
 import ./piece { Piece }
 import ./plan { Outcome, PieceId, Plan, Work }
@@ -37,6 +37,7 @@ type Arm {
 
 type Checker {
   saw: Length,
+  pruner: Pruner,
   pieces: List<List<Case>>,
   arms: List<Arm> = [],
   has_stopped: Bool = false,
@@ -45,7 +46,12 @@ type Checker {
 
 // Returns the problems in the order of their lines.
 pub fn check(of: Plan, bar_length: Length) -> List<Problem> {
-  var checker = Checker { saw: of.saw, pieces: of.names.map(_ => [Case { state: :not_cut }]) }
+  var checker = Checker {
+    saw: of.saw,
+    pruner: Pruner.new(of),
+    pieces: of.names.map(_ => [Case { state: :not_cut }]),
+  }
+
   checker.set(plan.bar, [Case { state: :exists(Piece.untreated(bar_length)) }])
   for step in of.steps {
     match step.action {
@@ -78,12 +84,12 @@ fn Checker.use(edit self, piece: PieceId, work: Work, line: Int) {
     @problems.push(alike.min_by(problem => problem.route.size) else panic("no group is empty"))
   }
 
-  @set(piece, cases.reduce(after))
-  if work is :cut(new_piece, _) { @set(new_piece, cases.reduce(made)) }
+  @set(piece, after)
+  if work is :cut(new_piece, _) { @set(new_piece, made) }
 }
 
 fn Checker.set(edit self, piece: PieceId, take now: List<Case>) {
-  was = replace(edit @pieces[piece], now)
+  was = replace(edit @pieces[piece], @pruner.prune(now))
   if edit @arms.last() is some(arm) and not arm.before.has(piece) { arm.before[piece] = was }
 }
 

@@ -93,3 +93,18 @@ test "so it does on many fixed plans, which between them have every kind of prob
   expect results.count(kinds => kinds.is_empty()) >= 100
   for kind in Kind.all { expect results.count(kinds => kinds.has(kind)) >= 100 }
 }
+
+test "200 retests in a row, each with its own length and treatment, are checked exactly" {
+  var steps = "cut 20 mm from b as probe"
+  for n in 1..=200 {
+    treatment = ["aged", "bent", "quenched", "tempered"][n % 4]
+    steps.add(
+      "; run scan on probe; if failed; cut 1.{n.zero_pad(3)} mm from b as r{n}; apply {treatment} to b; end"
+    )
+  }
+
+  steps.add("; cut 100 mm from b as x; run scan on x")
+  expect problems(steps, 943.1) == []
+  expect problems(steps, 943.099)
+    == [(1102, :unfit(:too_short(99.999, 100)), List.filled_by(200, n => -102 - 5 * n))]
+}
