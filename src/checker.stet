@@ -69,23 +69,34 @@ pub fn check(of: Plan, bar_length: Length) -> List<Problem> {
 }
 
 fn Checker.use(edit self, piece: PieceId, work: Work, line: Int) {
-  var after = copy @pieces[piece], made = List<Case>(), found = List<Problem>()
+  var after = copy @pieces[piece], made = List<Case>(), found = List<Finding>()
   for edit case in after {
     worked = case.state.work(work, @saw, line)
-    made.push(Case { state: worked.new_piece, route: case.route })
-    for trouble in worked.troubles {
-      route = (case.route + @arms.map(arm => arm.outcome)).sorted_by(outcome => outcome.test_line)
-      found.push(Problem { line, piece, work, trouble, route })
+    if work is :cut(_, _) {
+      made.push(Case { state: worked.new_piece, route: case.route })
     }
+
+    for trouble in worked.troubles { found.push(Finding { trouble, route: case.route }) }
   }
 
-  // Of the branches with the same kind of trouble, the simplest is the one to show.
-  for _, alike in found.group_by(problem => kind_of(problem.trouble)) {
-    @problems.push(alike.min_by(problem => problem.route.size) else panic("no group is empty"))
+  for _, alike in found.group_by(finding => kind_of(finding.trouble)) {
+    Finding { trouble, route: earlier } = simplest(alike, after.size)
+    route = (earlier + @arms.map(arm => arm.outcome)).sorted_by(outcome => outcome.test_line)
+    @problems.push(Problem { line, piece, work, trouble, route })
   }
 
   @set(piece, after)
   if work is :cut(new_piece, _) { @set(new_piece, made) }
+}
+
+type Finding { trouble: Trouble, route: List<Outcome> }
+
+// Chooses which of the findings of one kind to show. If every case has the very same trouble, no
+// earlier branch is to blame.
+fn simplest(alike: [Finding], case_count: Size) -> Finding {
+  best = alike.min_by(finding => finding.route.size) else panic("no group is empty")
+  is_certain = alike.count(finding => finding.trouble == best.trouble) == case_count
+  if is_certain { Finding { trouble: best.trouble, route: [] } } else { best }
 }
 
 fn Checker.set(edit self, piece: PieceId, take now: List<Case>) {

@@ -51,6 +51,13 @@ test "a problem on every branch names none" {
   ) == [(107, :unfit(:too_short(99, 100)), [])]
 }
 
+test "a retest that only shortens the bar isn't blamed for its condition" {
+  expect problems(
+    "{first_pull}; if failed; cut 9 mm from b as y; end; apply aged to b; run bend on b",
+    230,
+  ) == [(107, :unfit(:wrong_condition(["aged"], [[]])), [])]
+}
+
 test "a cut piece has only its own length to give" {
   expect problems("cut 112 mm from b as x; cut 55 mm from x as p, q, r")
     == [(102, :unfit(:too_short(54, 55)), []), (102, :unfit(:spent(:ran_out(102))), [])]
