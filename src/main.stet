@@ -3,6 +3,7 @@ import cli
 import io
 import system
 import ./checker
+import ./cutting
 import ./length { PositiveLength }
 import ./parser
 import ./report { Reporter }
@@ -27,13 +28,22 @@ fn review(text: Str, bar: PositiveLength?) -> (Exit, Text) {
   plan = parser.parse(text)
   shortest = sizing.shortest_bar(plan)
   given = bar else plan.bar_length
-  problems = checker.check(plan, given else shortest)
+  bar_length = given else shortest
+  problems = checker.check(plan, bar_length)
+  worst = sizing.worst_branch(plan)
 
   reporter = Reporter.new(plan)
-  var output = problems.map(problem => reporter.problem(problem)).join("")
-  if not problems.is_empty() { output.add("\n") }
-  output.add(report.summary(problems.size, shortest, given))
-  (if problems.is_empty() { :works } else { :has_problems }, output)
+  summary = report.summary(problems.size, shortest, given) + reporter.worst_branch(worst.failures)
+  if not problems.is_empty() {
+    listed = problems.map(problem => reporter.problem(problem)).join("")
+    return (:has_problems, "{listed}\n{summary}")
+  }
+
+  bench = cutting.carry_out(worst.steps, bar_length, plan.saw)
+  (
+    :works,
+    if bench.rows.is_empty() { summary } else { "{summary}\n{reporter.cutting_list(bench)}" },
+  )
 }
 
 fn give_up(exit: Exit, message: Str) -> u8 {

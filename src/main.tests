@@ -9,8 +9,23 @@ fn with_tool(scene: fn()) { scenarios.run(main, autostart: false, scene) }
 test "a plan that works" with scenarios {
   with_tool(() => {
     write_file("plan", sample(retest))
-    expect run_command("plan")
-      == CommandResult { stdout: "The plan works on every branch.\nShortest bar: 203 mm.\n" }
+    expect run_command("plan") == CommandResult {
+      stdout: """
+        The plan works on every branch.
+        Shortest bar: 203 mm.
+        Worst branch: pull fails at line 102. Any other test passes.
+
+        Line  Piece  From  Length   Saw    Left  Condition
+         101  x      b     100 mm  3 mm  100 mm  untreated
+         104  y      b     100 mm  0 mm    0 mm  untreated
+
+        203 mm = 200 mm in pieces + 3 mm lost to the saw + 0 mm left of the bar
+
+        """,
+    }
+
+    expect run_command("-", input: sample("run scan on b")).stdout
+      == "The plan works on every branch.\nShortest bar: 20 mm.\nWorst branch: every test passes.\n"
   })
 }
 
@@ -25,6 +40,7 @@ test "the bar's length comes from the plan, unless the command gives one" with s
 
         The plan has 1 problem.
         Shortest bar: 203 mm. The 150 mm bar is 53 mm too short.
+        Worst branch: pull fails at line 102. Any other test passes.
 
         """,
     }
@@ -57,6 +73,7 @@ test "each kind of problem has its own words" with scenarios {
 
     The plan has 8 problems.
     Shortest bar: 303 mm.
+    Worst branch: every test passes.
 
     """
   with_tool(() => {

@@ -116,9 +116,16 @@ pub fn Sketch.every_branch(self, bar: Mm) -> List<Branch> {
   choices.map(failing => @follow(failing, bar))
 }
 
+const no_steel: Trouble = :unfit(:spent(:used_up(0)))
+
 pub fn Sketch.follow(self, failing: [Int], bar: Mm) -> Branch {
   var branch = Branch { failing }, is_taken = List<Bool>()
-  branch.pieces[0] = Steel { length: bar, history: [] }
+  branch.pieces[0] = Steel {
+    length: bar,
+    history: [],
+    spent: if bar == 0 { no_steel } else { none },
+  }
+
   for index, line in @lines {
     number = 101 + index
     match line {

@@ -1,7 +1,9 @@
 // Puts the findings into words.
+import unicode
 import ./cases { Trouble }
 import ./checker { Problem }
-import ./length { Length, show }
+import ./cutting { Bench }
+import ./length { Length, Mm, show }
 import ./piece { History }
 import ./plan { Outcome, PieceId, Plan }
 
@@ -50,6 +52,31 @@ fn Reporter.route(self, route: [Outcome]) -> Text {
   })
 
   outcomes.join(", and ")
+}
+
+pub fn Reporter.worst_branch(self, failures: [Outcome]) -> Text {
+  if failures.is_empty() { return "Worst branch: every test passes.\n" }
+  "Worst branch: {@route(failures)}. Any other test passes.\n"
+}
+
+pub fn Reporter.cutting_list(self, bench: Bench) -> Text {
+  var rows: List<List<Text>> = [["Line", "Piece", "From", "Length", "Saw", "Left", "Condition"]]
+  for row in bench.rows {
+    rows.push([
+      "{row.line}",
+      @names[row.id],
+      @names[row.parent],
+      show(row.piece.length),
+      show(row.saw_loss),
+      show(row.left),
+      condition(row.piece.history),
+    ])
+  }
+
+  cuts = unicode.format_table(rows, [:right, :left, :left, :right, :right, :right, :left])
+  in_pieces = bench.pieces[1..].sum(piece => Mm(piece.length))
+  "{cuts}\n{show(bench.bar_length)} = {show(in_pieces)} in pieces + {show(bench.saw_loss)} lost to the saw"
+    + " + {show(bench.pieces[0].length)} left of the bar\n"
 }
 
 fn condition(history: History) -> Text {

@@ -1,7 +1,7 @@
 // Works out the shortest bar that covers every branch, in one pass from the last step to the first.
 // Only steps that use the bar itself count, since a longer bar doesn't make a cut piece longer.
 import ./length { Length, Mm }
-import ./plan { Plan, Work }
+import ./plan { Outcome, Plan, Step, Work }
 
 // The lengths add up to more than a Length can hold.
 pub data TooLong { line: Int }
@@ -69,4 +69,27 @@ fn need_before(work: Work, saw: Length, after: Length) -> Length? {
     :treat(_) => max(after, Mm.units(1))
     :run(method) => max(after, method.shortest)
   }
+}
+
+// One way through a plan: the tests that fail on it, and the steps that it takes.
+pub data Branch { failures: List<Outcome> = [], steps: List<Step> = [] }
+
+// Returns a branch that needs all of the shortest bar. Where it makes no difference, a test passes.
+pub fn worst_branch(of: Plan) -> Branch fails TooLong {
+  need = needs(of)
+  var branch = Branch {}, at = 0
+  while of.steps.get(at) is some(step) {
+    at += 1
+    match step.action {
+      :use(_, _) => branch.steps.push(step)
+      :if_failed(test_line, skip) if need[at] > need[at + skip] => {
+        branch.failures.push(Outcome { test_line, failed: true })
+      }
+      :if_failed(_, skip) | :otherwise(skip) => at += skip
+      :end => {}
+      :stop => break
+    }
+  }
+
+  branch
 }

@@ -19,6 +19,7 @@ test "a test or a treatment of the remainder needs one" {
   expect shortest("cut 55 mm from b as x; run scan on b") == 78
   expect shortest("run scan on b; cut 55 mm from b as x") == 55
   expect shortest("cut 55 mm from b as x; apply aged to b") == 58.001
+  expect shortest("apply aged to b") == 0.001
 }
 
 test "only the longer arm of a branch counts" {

@@ -1,0 +1,69 @@
+// Carries out one branch of a plan, to list its cuts and account for all of the bar.
+import ./length { Length, Mm }
+import ./piece { Piece }
+import ./plan { PieceId, Step }
+
+// `left` is what remains of the parent after the cut.
+pub data Row {
+  line: Int,
+  id: PieceId,
+  parent: PieceId,
+  piece: Piece,
+  saw_loss: Length,
+  left: Length,
+}
+
+pub type Bench {
+  pub readonly bar_length: Length,
+  pub readonly saw_loss: Length = 0,
+  pub readonly rows: List<Row> = [],
+  // The bar comes first, and then the pieces in the order of their cuts.
+  pub readonly pieces: List<Piece>,
+  positions: Map<PieceId, Size>,
+}
+  // However the bar and its pieces are cut up, all of its length is accounted for.
+  claim @pieces.sum(piece => Mm(piece.length)) + @saw_loss == @bar_length
+
+// The checker has to have passed the plan with this bar.
+pub fn carry_out(steps: [Step], bar_length: Length, saw: Length) -> Bench {
+  claim result.bar_length == bar_length
+
+  var bench = Bench {
+    bar_length,
+    pieces: [Piece.untreated(bar_length)],
+    positions: Map.of_pairs([(plan.bar, 0)]),
+  }
+
+  for step in steps {
+    bench.perform(step, saw) catch fault {
+      panic("the checker passed line {step.line}, which has the fault {fault}")
+    }
+  }
+
+  bench
+}
+
+fn Bench.perform(edit self, step: Step, saw: Length) {
+  :use(id, work) = step.action else return
+  at = @positions.get(id) else panic("the checker passed a piece that isn't cut")
+  match work {
+    :cut(new_id, length) => {
+      cut = @pieces[at].cut(length, saw, step.line)
+      left = @pieces[at].length
+      @rows.push(Row {
+        line: step.line,
+        id: new_id,
+        parent: id,
+        piece: cut.piece,
+        saw_loss: cut.saw_loss,
+        left,
+      })
+
+      @saw_loss += cut.saw_loss
+      @positions[new_id] = @pieces.size
+      @pieces.push(cut.piece)
+    }
+    :treat(treatment) => @pieces[at].treat(treatment)
+    :run(method) => if @pieces[at].undergo(method, step.line).first() is some(fault) { fail fault }
+  }
+}
