@@ -1,4 +1,5 @@
 // These tests run the real main on a simulated machine.
+import tasks
 import server/scenarios { CommandResult, run_command, write_file }
 import ./samples { sample }
 
@@ -98,5 +99,41 @@ test "input that can't be checked exits with 2" with scenarios {
     for arguments in ["", "- --bar 0", "- --bar -5", "- --bar 1.0001", "- --bar long"] {
       expect run_command(arguments, input: sample(retest)).exit_code == 2
     }
+  })
+}
+
+const acceptance: [u8] = embed "../examples/acceptance.plan"
+const mistakes: [u8] = embed "../examples/mistakes.plan"
+
+test "the examples" with scenarios {
+  with_tool(() => {
+    write_file("acceptance", acceptance)
+    write_file("mistakes", mistakes)
+    expect run_command("acceptance --bar 867").exit_code == 0
+    expect run_command("acceptance --bar 866.999").stdout.starts_with("line 54: can't cut t3")
+    expect run_command("mistakes").stdout
+      .contains("The plan has 3 problems.\nShortest bar: 489 mm.")
+  })
+}
+
+type Damage = drop_line(u8) | swap_lines(u8, u8) | copy_line(u8, u8) | set_byte(u16, u8)
+
+test "a damaged plan is checked or refused, with no panic or hang" (damages: List<Damage>) {
+  var lines = acceptance.split('\n').list().map(line => copy line)
+  for damage in damages.first_items(4) {
+    match damage {
+      :drop_line(at) => lines[Int(at) % lines.size].clear()
+      :swap_lines(a, b) => lines.swap(Int(a) % lines.size, Int(b) % lines.size)
+      :copy_line(from, to) => lines.insert(Int(to) % lines.size, lines[Int(from) % lines.size])
+      :set_byte(at, byte) => {
+        edit line = lines[Int(at) % lines.size]
+        if not line.is_empty() { line[Int(at) % line.size] = byte }
+      }
+    }
+  }
+
+  text = lines.join("\n").utf8_lossy()
+  _ = tasks.isolated(limits: tasks.Limits { cpu: :total(5s), memory: 1 << 28 }, () => {
+    review(text, none).1.size catch parser.Invalid(_) { 0 }
   })
 }

@@ -1,0 +1,39 @@
+#!/bin/sh
+# Runs the built program, $PROGRAM, on plans with far more branches than could be followed singly.
+set -eu
+
+# Writes a plan with $1 retests, one after another or, if $2 is "nested", each inside the last.
+write_plan() {
+  awk -v count="$1" -v shape="$2" 'BEGIN {
+    print "saw 3 mm\nbar b\ntest t\nlength at least 1 mm\ncondition untreated\ndestroys\nend"
+    for (i = 0; i < count; i++) {
+      printf "cut 10 mm from b as x%d\nrun t on x%d\nif failed\n", i, i
+      printf "cut %.3f mm from b as y%d\nrun t on y%d\n", 20 + i / 1000, i, i
+      if (shape != "nested") print "end"
+    }
+    if (shape == "nested") for (i = 0; i < count; i++) print "end"
+  }' > plan
+}
+
+# Checks the plan, with any further arguments, for an exit code and a piece of output.
+expect_run() {
+  expected_code=$1
+  expected_text=$2
+  shift 2
+  code=0
+  "$PROGRAM" plan "$@" > out || code=$?
+  if [ "$code" != "$expected_code" ] || ! grep -qF -- "$expected_text" out; then
+    echo "expected exit code $expected_code and '$expected_text', but got $code and:"
+    head -c 500 out
+    exit 1
+  fi
+}
+
+# Each round takes 36 mm and i/1000 more, and the last piece saves a saw's width.
+write_plan 10000 flat
+expect_run 0 "Shortest bar: 409992 mm."
+expect_run 1 "The plan has 1 problem." --bar 409991.999
+
+write_plan 500 nested
+expect_run 0 "Shortest bar: 18121.75 mm."
+expect_run 1 "can't cut y499 from b" --bar 18121.749
