@@ -19,3 +19,20 @@ SPEC.md is a brief, so these were decided here. The laboratory should confirm th
 4. A test never accepts a piece of the wrong length or in the wrong condition.
 5. The shortest bar is enough whichever tests fail, and no shorter bar is.
 6. A plan passes only if it works on every branch, and every problem reported is on a real branch.
+
+## Other rules
+- The bar starts untreated. Treatments from the mill are written as the first `apply` steps.
+- A name starts with a letter, and case matters. No two cuts may use the same name, even on
+  different branches.
+- A line that no branch reaches, a piece listed twice on one line and a plan with no steps are
+  refused. Reading stops at the first such mistake.
+- A step is reported once for each kind of problem that a piece has there, with one branch that
+  shows it. Earlier results that the report doesn't name make no difference to it.
+- After a problem, checking goes on. A test still marks or destroys an unsuitable piece. A piece that
+  was too short for a cut has run out, and the piece that couldn't be cut isn't checked further on
+  that branch, so mending one problem can bring another to light.
+- Treating the remainder of the bar needs some of it to be left, if only 0.001 mm.
+- The shortest bar counts only the least that each step needs. If a test of the bar itself finds it
+  too long, that's reported as a problem.
+- Where passing and failing need the same steel, the worst branch is the one that passes.
+- The cutting list is for the bar that was checked, and gives each piece's condition at its cut.
