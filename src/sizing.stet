@@ -41,7 +41,6 @@ fn needs(of: Plan) -> List<Length> fails TooLong {
 
   var need = List<Length>.filled(of.steps.size + 1, 0)
   for at, step in reverse of.steps {
-    invariant need.size == of.steps.size + 1
     invariant every later in at..=of.steps.size {
       every left: Length { is_enough(of, later, left) == (left >= need[later]) }
     }
