@@ -1,6 +1,6 @@
 // The states that one piece can be in at one point of a plan, over all the branches that get there.
 import ./length { Length, Mm }
-import ./piece { Fault, History, Piece }
+import ./piece { Fault, History, Piece, Spent }
 import ./plan { Outcome, Plan, Work }
 
 pub type State =
@@ -51,15 +51,16 @@ pub fn join(test_line: Int, on_failure: [Case], on_pass: [Case]) -> List<Case> {
 fn Case.after(self, outcome: Outcome) -> Case { Case { state: @state, route: @route + [outcome] } }
 
 // Keeps a piece's cases few, however many branches there are. `hopeful` has each history that a
-// test accepts, or may accept after more treatments.
-pub type Pruner { hopeful: Set<History> }
+// test accepts, or may accept after more treatments. `cuts_on_line` counts each line's cuts.
+pub type Pruner { hopeful: Set<History>, cuts_on_line: Map<Int, Int> }
 
 // Cases in one group meet the same kinds of trouble from here on, but for their lengths.
 type Group = not_cut | lost | destroyed | out_of_steel | hopeful(History) | hopeless
 
 pub fn Pruner.new(of: Plan) -> Pruner {
-  var hopeful = Set<History>()
+  var hopeful = Set<History>(), cuts_on_line = Map<Int, Int>()
   for step in of.steps {
+    if step.action is :use(_, :cut(_, _)) { cuts_on_line.increment(step.line) }
     :use(_, :run(method)) = step.action else continue
     :one_of(accepted) = method.conditions else continue
     for history in accepted {
@@ -67,13 +68,26 @@ pub fn Pruner.new(of: Plan) -> Pruner {
     }
   }
 
-  Pruner { hopeful }
+  Pruner { hopeful, cuts_on_line }
+}
+
+// Whether a piece that's spent like this in all the cases that were kept is so on every branch. At
+// a line with several cuts, the shortest and the longest case can both run out while one that was
+// dropped between them is exactly used up, or the other way round.
+pub fn Pruner.speaks_for_all(self, spent: Spent) -> Bool {
+  match spent {
+    :destroyed(_) => true
+    :used_up(line) | :ran_out(line) => @cuts_on_line.get(line) == 1
+  }
 }
 
 // Drops the cases that can't show a kind of problem that the others don't.
 pub fn Pruner.prune(self, take cases: List<Case>) -> List<Case> {
   // If every branch leads to the same state, a report needn't name any of them.
-  if cases.all(case => case.state == cases[0].state) { return [Case { state: cases[0].state }] }
+  state = cases[0].state
+  is_doubtful =
+    state is :exists(piece) and piece.spent is some(spent) and not @speaks_for_all(spent)
+  if not is_doubtful and cases.all(case => case.state == state) { return [Case { state }] }
 
   // Ties then go to the route that's quickest to read.
   cases.sort_by(case => case.route.size)

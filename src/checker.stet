@@ -80,7 +80,7 @@ fn Checker.use(edit self, piece: PieceId, work: Work, line: Int) {
   }
 
   for _, alike in found.group_by(finding => kind_of(finding.trouble)) {
-    Finding { trouble, route: earlier } = simplest(alike, after.size)
+    Finding { trouble, route: earlier } = simplest(alike, after.size, @pruner)
     route = (earlier + @arms.map(arm => arm.outcome)).sorted_by(outcome => outcome.test_line)
     @problems.push(Problem { line, piece, work, trouble, route })
   }
@@ -93,8 +93,9 @@ type Finding { trouble: Trouble, route: List<Outcome> }
 
 // Chooses which of the findings of one kind to show. If every case has the very same trouble, no
 // earlier branch is to blame.
-fn simplest(alike: [Finding], case_count: Size) -> Finding {
+fn simplest(alike: [Finding], case_count: Size, pruner: Pruner) -> Finding {
   best = alike.min_by(finding => finding.route.size) else panic("no group is empty")
+  if best.trouble is :unfit(:spent(spent)) and not pruner.speaks_for_all(spent) { return best }
   is_certain = alike.count(finding => finding.trouble == best.trouble) == case_count
   if is_certain { Finding { trouble: best.trouble, route: [] } } else { best }
 }

@@ -5,9 +5,9 @@ import ./cases { Trouble }
 import ./length { Mm }
 
 pub type Line =
-  | cut(parent: Int, piece: Int, length: Int)
-  | apply(piece: Int, treatment: Text)
-  | run(piece: Int, test: Test)
+  | cut(parent: Int, pieces: List<Int>, length: Int)
+  | apply(pieces: List<Int>, treatment: Text)
+  | run(pieces: List<Int>, test: Test)
   | if_failed
   | otherwise
   | end
@@ -35,14 +35,14 @@ fn Sketch.add_block(edit self, edit rng: random.Rng, size: Int) -> Bool {
   for _ in 0..size {
     piece = if rng.below(2) == 0 { 0 } else { rng.below(@pieces) }
     test = if piece == 0 and rng.below(4) > 0 { Test.scan } else { Test.all[rng.below(5)] }
+    count = if rng.below(4) == 0 { 2 + rng.below(2) } else { 1 }
+    var listed: List<Int> = [piece]
+    for _ in 1..count { listed.push_unique(rng.below(@pieces)) }
     match rng.below(10) {
-      0..=3 => {
-        @lines.push(:cut(piece, @pieces, 1 + rng.below(6)))
-        @pieces += 1
-      }
-      4 | 5 => @lines.push(:apply(piece, if rng.below(2) == 0 { "a" } else { "b" }))
+      0..=3 => @add_cut(piece, count, 1 + rng.below(6))
+      4 | 5 => @lines.push(:apply(listed, if rng.below(2) == 0 { "a" } else { "b" }))
       6..=8 if @test_lines().size < 6 => {
-        @lines.extend([:run(piece, test), :if_failed])
+        @lines.extend([:run(listed, test), :if_failed])
         failure_goes_on = @add_arm(edit rng)
         has_else = rng.below(2) == 0
         if has_else { @lines.push(:otherwise) }
@@ -50,11 +50,16 @@ fn Sketch.add_block(edit self, edit rng: random.Rng, size: Int) -> Bool {
         @lines.push(:end)
         if not failure_goes_on and not pass_goes_on { return false }
       }
-      else => @lines.push(:run(piece, test))
+      else => @lines.push(:run(listed, test))
     }
   }
 
   true
+}
+
+pub fn Sketch.add_cut(edit self, parent: Int, count: Int, length: Int) {
+  @lines.push(:cut(parent, List.filled_by(count, n => @pieces + n), length))
+  @pieces += count
 }
 
 fn Sketch.add_arm(edit self, edit rng: random.Rng) -> Bool {
@@ -79,15 +84,17 @@ pub fn Sketch.text(self) -> Text {
 
 fn Line.text(self) -> Text {
   match self {
-    :cut(parent, piece, length) => "cut {length} mm from p{parent} as p{piece}"
-    :apply(piece, treatment) => "apply {treatment} to p{piece}"
-    :run(piece, test) => "run {test.name} on p{piece}"
+    :cut(parent, pieces, length) => "cut {length} mm from p{parent} as {names(pieces)}"
+    :apply(pieces, treatment) => "apply {treatment} to {names(pieces)}"
+    :run(pieces, test) => "run {test.name} on {names(pieces)}"
     :if_failed => "if failed"
     :otherwise => "else"
     :end => "end"
     :stop => "stop"
   }
 }
+
+fn names(pieces: [Int]) -> Text { pieces.map(piece => "p{piece}").join(", ") }
 
 // The lines of the tests that decide a branch.
 fn Sketch.test_lines(self) -> List<Int> {
@@ -102,10 +109,13 @@ fn Sketch.test_lines(self) -> List<Int> {
 // A piece that couldn't be cut is there with no steel, as none.
 pub data Steel { length: Mm, history: List<Text>, spent: Trouble? = none }
 
+// One of the things that a line does. A cut has one for each `new_piece`.
+pub data Use { line: Int, piece: Int, new_piece: Int? = none }
+
 pub data Branch {
   failing: List<Int>,
-  reached: List<Int> = [],
-  findings: List<(Int, Trouble)> = [],
+  reached: List<Use> = [],
+  findings: List<(Use, Trouble)> = [],
   pieces: Map<Int, Steel?> = Map(),
   sawdust: Mm = 0,
 }
@@ -134,10 +144,12 @@ pub fn Sketch.follow(self, failing: [Int], bar: Mm) -> Branch {
       :end => _ = is_taken.pop()
       _ if is_taken.has(false) => {}
       :stop => break
-      :cut(piece, _, _) | :apply(piece, _) | :run(piece, _) => {
-        branch.reached.push(number)
-        if line is :cut(_, new_piece, _) { branch.pieces[new_piece] = none }
-        branch.perform(line, piece, number, Mm(@saw))
+      :cut(parent, pieces, _) => for new_piece in pieces {
+        branch.pieces[new_piece] = none
+        branch.perform(line, Use { line: number, piece: parent, new_piece }, Mm(@saw))
+      }
+      :apply(pieces, _) | :run(pieces, _) => for piece in pieces {
+        branch.perform(line, Use { line: number, piece }, Mm(@saw))
       }
     }
   }
@@ -145,21 +157,23 @@ pub fn Sketch.follow(self, failing: [Int], bar: Mm) -> Branch {
   branch
 }
 
-fn Branch.perform(edit self, line: Line, piece: Int, number: Int, saw: Mm) {
-  entry = @pieces.get(piece) else return @findings.push((number, :not_cut))
+fn Branch.perform(edit self, line: Line, use: Use, saw: Mm) {
+  Use { line: number, piece, .. } = use
+  @reached.push(use)
+  entry = @pieces.get(piece) else return @findings.push((use, :not_cut))
   var steel = entry else return
-  if steel.spent is some(trouble) { return @findings.push((number, trouble)) }
+  if steel.spent is some(trouble) { return @findings.push((use, trouble)) }
 
   if line is :apply(_, treatment) { steel.history.push(treatment) }
   if line is :run(_, test) {
-    for trouble in steel.troubles(test) { @findings.push((number, trouble)) }
+    for trouble in steel.troubles(test) { @findings.push((use, trouble)) }
     if test.effect == "destroys" { steel.spent = :unfit(:spent(:destroyed(number))) }
     if test.effect == "leaves b" { steel.history.push("b") }
   }
 
-  if line is :cut(_, new_piece, length) {
+  if line is :cut(_, _, length) and use.new_piece is some(new_piece) {
     if steel.length < Mm(length) {
-      @findings.push((number, :unfit(:too_short(steel.length, Mm(length)))))
+      @findings.push((use, :unfit(:too_short(steel.length, Mm(length)))))
       steel.spent = :unfit(:spent(:ran_out(number)))
     } else {
       @pieces[new_piece] = Steel { length: Mm(length), history: steel.history }

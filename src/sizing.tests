@@ -42,9 +42,7 @@ test "lengths that overflow are refused" {
 // The troubles that the bar itself has, on any branch of the model.
 fn troubles_of_bar(sketch: model.Sketch, bar: Mm) -> List<checker.Kind> {
   findings = sketch.every_branch(bar).flat_map(branch => branch.findings)
-  findings
-    .filter(((line, _)) => sketch.lines[line - 101] is :cut(0, _, _) | :apply(0, _) | :run(0, _))
-    .map(((_, trouble)) => checker.kind_of(trouble))
+  findings.filter(((use, _)) => use.piece == 0).map(((_, trouble)) => checker.kind_of(trouble))
 }
 
 test "in the model, the shortest bar never runs out, and a hair less does" (seed: u64) {
