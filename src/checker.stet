@@ -56,10 +56,10 @@ pub fn check(of: Plan, bar_length: Length) -> List<Problem> {
   for step in of.steps {
     match step.action {
       :use(piece, work) => checker.use(piece, work, step.line)
-      :if_failed(test_line, _) => {
+      :if_failed(test_line) => {
         checker.arms.push(Arm { outcome: Outcome { test_line, failed: true } })
       }
-      :otherwise(_) => checker.switch_arms()
+      :otherwise => checker.switch_arms()
       :end => checker.join_arms()
       :stop => checker.has_stopped = true
     }

@@ -14,8 +14,7 @@ type Parser {
   is_reachable: Bool = true,
 }
 
-// `arm_start` is the position of the `if_failed` or the `otherwise` whose arm is being read.
-type OpenIf { line: Int, arm_start: Size, failure_goes_on: Bool = false }
+type OpenIf { line: Int, has_else: Bool = false, failure_goes_on: Bool = false }
 
 pub fn parse(text: Str) -> Plan {
   var parser = Parser {}
@@ -118,27 +117,24 @@ fn Parser.new_piece(edit self, name: Str) -> PieceId {
 fn Parser.open_if(edit self, line: Int) {
   some(Step { line: test_line, action: :use(_, :run(_)) }) =
     @steps.last() else fail mistake("'if failed' has to come straight after a 'run' line")
-  @open_ifs.push(OpenIf { line, arm_start: @steps.size })
-  @add(line, :if_failed(test_line, 0))
+  @open_ifs.push(OpenIf { line })
+  @add(line, :if_failed(test_line))
 }
 
 fn Parser.start_else(edit self, line: Int) {
   edit open = @open_ifs.last() else fail mistake("this 'else' has no 'if failed'")
-  :if_failed(_, skip) =
-    edit @steps[open.arm_start].action else fail mistake("this 'if failed' already has an 'else'")
-  skip = @steps.size - open.arm_start
-  open.arm_start = @steps.size
+  if open.has_else { fail mistake("this 'if failed' already has an 'else'") }
+  open.has_else = true
   open.failure_goes_on = @is_reachable
   @is_reachable = true
-  @add(line, :otherwise(0))
+  @add(line, :otherwise)
 }
 
 fn Parser.close_if(edit self, line: Int) {
   innermost = @open_ifs.last() else fail mistake("this 'end' has no 'if failed'")
-  if @steps[innermost.arm_start].action is :if_failed(_, _) { @start_else(line) }
+  if not innermost.has_else { @start_else(line) }
 
   open = @open_ifs.pop() else panic("it was there just above")
-  @steps[open.arm_start].action = :otherwise(@steps.size - open.arm_start - 1)
   @is_reachable = @is_reachable or open.failure_goes_on
   @add(line, :end)
 }

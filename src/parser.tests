@@ -14,12 +14,12 @@ test "a line has a step for each piece that it lists" {
   ]
 }
 
-test "a branch knows how far to skip, with or without an else" {
+test "a branch has two arms, with or without an else" {
   aged: Action = :use(0, :treat("aged"))
   expect actions("run scan on b; if failed; stop; end")[1..]
-    == [:if_failed(101, 2), :stop, :otherwise(0), :end]
+    == [:if_failed(101), :stop, :otherwise, :end]
   expect actions("run scan on b; if failed; else; apply aged to b; stop; end")[1..]
-    == [:if_failed(101, 1), :otherwise(2), aged, :stop, :end]
+    == [:if_failed(101), :otherwise, aged, :stop, :end]
 }
 
 test "each mistake in a step is named, with its line" {

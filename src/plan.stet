@@ -13,16 +13,21 @@ pub data Plan { saw: Length, bar_length: PositiveLength?, names: List<Text>, ste
 pub data Step { line: Int, action: Action }
 
 // The steps are flat, as the plan's lines are. Every `if_failed` has an `otherwise` and an `end`.
-// `skip` counts the steps to pass over: `if_failed` does so if the test passed, and lands just
-// after its `otherwise`, which in turn lands on the `end`.
-pub type Action =
-  | use(PieceId, Work)
-  | if_failed(test_line: Int, skip: Size)
-  | otherwise(skip: Size)
-  | end
-  | stop
+pub type Action = use(PieceId, Work) | if_failed(test_line: Int) | otherwise | end | stop
 
 pub type Work = cut(new_piece: PieceId, length: PositiveLength) | treat(Text) | run(Frozen<Method>)
 
 // The result of the `run` on a line, which decides a branch.
 pub data Outcome { test_line: Int, failed: Bool }
+
+// A branch passes over the arms that it doesn't take. `depth` counts those that it's inside, so
+// it's 0 at the steps that the branch takes. This is the depth after a step, unless that's an
+// `if_failed` that the branch reaches and whose test fails, which leaves it at 0.
+pub spec fn depth_after(action: Action, depth: Int) -> Int {
+  match action {
+    :if_failed(_) => depth + 1
+    :otherwise => if depth == 0 { 1 } else if depth == 1 { 0 } else { depth }
+    :end => max(depth - 1, 0)
+    :use(_, _) | :stop => depth
+  }
+}

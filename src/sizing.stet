@@ -1,62 +1,75 @@
 // Works out the shortest bar that covers every branch, in one pass from the last step to the first.
 // Only steps that use the bar itself count, since a longer bar doesn't make a cut piece longer.
 import ./length { Length, Mm }
-import ./plan { Outcome, Plan, Step, Work }
+import ./plan { Outcome, Plan, Step, Work, depth_after }
 
 // The lengths add up to more than a Length can hold.
 pub data TooLong { line: Int }
 
 // Whether a bar with `left` remaining gets through the steps from `at` on, whichever tests fail.
-spec fn is_enough(of: Plan, at: Int, left: Mm) -> Bool {
+spec fn is_enough(of: Plan, at: Int, depth: Int, left: Mm) -> Bool {
   decreases max(of.steps.size - at, 0)
 
   step = of.steps.get(at) else return true
   match step.action {
+    _ if depth != 0 => is_enough(of, at + 1, depth_after(step.action, depth), left)
     :use(piece, work) if piece == plan.bar => match work {
-      :cut(_, length) => left >= length and is_enough(of, at + 1, max(left - length - of.saw, 0))
-      :treat(_) => left > 0 and is_enough(of, at + 1, left)
-      :run(method) => left >= method.shortest and is_enough(of, at + 1, left)
+      :cut(_, length) => left >= length and is_enough(of, at + 1, 0, max(left - length - of.saw, 0))
+      :treat(_) => left > 0 and is_enough(of, at + 1, 0, left)
+      :run(method) => left >= method.shortest and is_enough(of, at + 1, 0, left)
     }
-    :use(_, _) | :end => is_enough(of, at + 1, left)
-    :if_failed(_, skip) => is_enough(of, at + 1, left) and is_enough(of, at + 1 + skip, left)
-    :otherwise(skip) => is_enough(of, at + 1 + skip, left)
+    :use(_, _) | :end => is_enough(of, at + 1, 0, left)
+    :if_failed(_) => is_enough(of, at + 1, 0, left) and is_enough(of, at + 1, 1, left)
+    :otherwise => is_enough(of, at + 1, 1, left)
     :stop => true
   }
+}
+
+// Whether `need` is the least that's enough from `at` on.
+spec fn is_need(of: Plan, at: Int, depth: Int, need: Mm) -> Bool {
+  every left: Length { is_enough(of, at, depth, left) == (left >= need) }
 }
 
 pub fn shortest_bar(of: Plan) -> Length fails TooLong {
   // This bar and every longer one is enough on every branch, and no shorter one is.
   claim if succeeds {
-    every bar: Length { is_enough(of, 0, bar) == (bar >= result) }
+    every bar: Length { is_enough(of, 0, 0, bar) == (bar >= result) }
   }
 
-  needs(of)[0]
+  needs(of).at_start
 }
 
-// Returns how much of the bar has to be left before each step, and after the last.
-fn needs(of: Plan) -> List<Length> fails TooLong {
-  claim if succeeds {
-    every left: Length { is_enough(of, 0, left) == (left >= result[0]) }
-  }
+// How much of the bar has to be left. The lists have an item for each step, which at an `if_failed`
+// is for the start of that arm.
+type Needs { at_start: Length, on_failure: List<Length>, on_pass: List<Length> }
 
-  var need = List<Length>.filled(of.steps.size + 1, 0)
+fn needs(of: Plan) -> Needs fails TooLong {
+  claim if succeeds { is_need(of, 0, 0, result.at_start) }
+
+  var need: Length = 0, on_pass = List<Length>.filled(of.steps.size, 0), on_failure = on_pass
+
+  // For each arm that this step is in, the need of a branch that passes over it.
+  var beyond = List<Length>()
   for at, step in reverse of.steps {
-    invariant every later in at..=of.steps.size {
-      every left: Length { is_enough(of, later, left) == (left >= need[later]) }
-    }
+    invariant is_need(of, at, 0, need)
+    invariant every level, later in beyond { is_need(of, at, beyond.size - level, later) }
 
-    need[at] = match step.action {
-      :use(piece, work) if piece == plan.bar => {
-        need_before(work, of.saw, need[at + 1]) else fail TooLong { line: step.line }
+    match step.action {
+      :use(piece, work) => if piece == plan.bar {
+        need = need_before(work, of.saw, need) else fail TooLong { line: step.line }
       }
-      :use(_, _) | :end => need[at + 1]
-      :if_failed(_, skip) => max(need[at + 1], need[at + 1 + skip])
-      :otherwise(skip) => need[at + 1 + skip]
-      :stop => 0
+      :if_failed(_) => {
+        on_failure[at] = need
+        on_pass[at] = beyond.pop() else panic("the parser ends each 'if failed'")
+        need = max(need, on_pass[at])
+      }
+      :otherwise => need = replace(edit beyond[beyond.size - 1], need)
+      :end => beyond.push(need)
+      :stop => need = 0
     }
   }
 
-  need
+  Needs { at_start: need, on_failure, on_pass }
 }
 
 // Returns none if the sum overflows.
@@ -76,17 +89,17 @@ pub data Branch { failures: List<Outcome> = [], steps: List<Step> = [] }
 // Returns a branch that needs all of the shortest bar. Where it makes no difference, a test passes.
 pub fn worst_branch(of: Plan) -> Branch fails TooLong {
   need = needs(of)
-  var branch = Branch {}, at = 0
-  while of.steps.get(at) is some(step) {
-    at += 1
+  var branch = Branch {}, depth = 0
+  for at, step in of.steps {
     match step.action {
-      :use(_, _) => branch.steps.push(step)
-      :if_failed(test_line, skip) if need[at] > need[at + skip] => {
+      :use(_, _) => if depth == 0 { branch.steps.push(step) }
+      :if_failed(test_line) if depth == 0 and need.on_failure[at] > need.on_pass[at] => {
         branch.failures.push(Outcome { test_line, failed: true })
       }
-      :if_failed(_, skip) | :otherwise(skip) => at += skip
-      :end => {}
-      :stop => break
+      :if_failed(_) => depth += 1
+      :otherwise => if depth <= 1 { depth = 1 - depth }
+      :end => if depth > 0 { depth -= 1 }
+      :stop => if depth == 0 { break }
     }
   }
 
