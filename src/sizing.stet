@@ -3,6 +3,9 @@
 import ./length { Length, Mm }
 import ./plan { Outcome, Plan, Step, Work, depth_after }
 
+// The least that two lengths can differ by.
+const hair: Mm = 0.001
+
 // The lengths add up to more than a Length can hold.
 pub data TooLong { line: Int }
 
@@ -39,14 +42,14 @@ pub fn shortest_bar(of: Plan) -> Length fails TooLong {
   needs(of).at_start
 }
 
-// How much of the bar has to be left. The lists have an item for each step, which at an `if_failed`
-// is for the start of that arm.
-type Needs { at_start: Length, on_failure: List<Length>, on_pass: List<Length> }
+// How much of the bar has to be left. `on_pass` has an item for each step, which at an `if_failed`
+// is the need from there on if the test passed.
+type Needs { at_start: Length, on_pass: List<Length> }
 
 fn needs(of: Plan) -> Needs fails TooLong {
   claim if succeeds { is_need(of, 0, 0, result.at_start) }
 
-  var need: Length = 0, on_pass = List<Length>.filled(of.steps.size, 0), on_failure = on_pass
+  var need: Length = 0, on_pass = List<Length>.filled(of.steps.size, 0)
 
   // For each arm that this step is in, the need of a branch that passes over it.
   var beyond = List<Length>()
@@ -59,7 +62,6 @@ fn needs(of: Plan) -> Needs fails TooLong {
         need = need_before(work, of.saw, need) else fail TooLong { line: step.line }
       }
       :if_failed(_) => {
-        on_failure[at] = need
         on_pass[at] = beyond.pop() else panic("the parser ends each 'if failed'")
         need = max(need, on_pass[at])
       }
@@ -69,7 +71,7 @@ fn needs(of: Plan) -> Needs fails TooLong {
     }
   }
 
-  Needs { at_start: need, on_failure, on_pass }
+  Needs { at_start: need, on_pass }
 }
 
 // Returns none if the sum overflows.
@@ -78,7 +80,7 @@ fn need_before(work: Work, saw: Length, after: Length) -> Length? {
     // The last piece needs nothing behind it for the saw.
     :cut(_, length) if after == 0 => length
     :cut(_, length) => try (try Mm(length).checked_add(saw)).checked_add(after)
-    :treat(_) => max(after, Mm.units(1))
+    :treat(_) => max(after, hair)
     :run(method) => max(after, method.shortest)
   }
 }
@@ -86,14 +88,21 @@ fn need_before(work: Work, saw: Length, after: Length) -> Length? {
 // One way through a plan: the tests that fail on it, and the steps that it takes.
 pub data Branch { failures: List<Outcome> = [], steps: List<Step> = [] }
 
-// Returns a branch that needs all of the shortest bar. Where it makes no difference, a test passes.
+// Returns a branch that needs all of the shortest bar. A test fails on it only if every branch that
+// passes there would do with less.
 pub fn worst_branch(of: Plan) -> Branch fails TooLong {
   need = needs(of)
+
+  // This is what remains of a bar that's a hair too short, until it runs out.
+  var left = Length.of(need.at_start - hair)
   var branch = Branch {}, depth = 0
   for at, step in of.steps {
     match step.action {
-      :use(_, _) => if depth == 0 { branch.steps.push(step) }
-      :if_failed(test_line) if depth == 0 and need.on_failure[at] > need.on_pass[at] => {
+      :use(piece, work) => if depth == 0 {
+        branch.steps.push(step)
+        if piece == plan.bar and left is some(before) { left = left_after(work, of.saw, before) }
+      }
+      :if_failed(test_line) if depth == 0 and left is some(now) and now >= need.on_pass[at] => {
         branch.failures.push(Outcome { test_line, failed: true })
       }
       :if_failed(_) => depth += 1
@@ -104,4 +113,14 @@ pub fn worst_branch(of: Plan) -> Branch fails TooLong {
   }
 
   branch
+}
+
+// Returns none if there isn't enough for the work.
+fn left_after(work: Work, saw: Length, before: Length) -> Length? {
+  match work {
+    :cut(_, length) if before >= length => max(before - length - saw, 0)
+    :treat(_) if before > 0 => before
+    :run(method) if before >= method.shortest => before
+    else => none
+  }
 }

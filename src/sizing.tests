@@ -34,6 +34,28 @@ test "a branch that stops doesn't need the steel for later steps" {
   expect shortest("{retest}; cut 160 mm from b as y") == 160
 }
 
+fn worst_failures(text: Str) -> List<Int> {
+  worst_branch(parser.parse(text)).failures.map(outcome => outcome.test_line)
+}
+
+test "a test passes on the worst branch unless failing needs a longer bar" {
+  // The scan needs 20 mm, so a retest that takes no more than that makes no difference.
+  expect worst_failures(sample("run scan on b; if failed; cut {each(5, 20)} mm from b as x; end"))
+    == []
+  expect worst_failures(sample("run scan on b; if failed; cut 20.001 mm from b as x; end")) == [101]
+  long_scan = sample("run scan on b; if failed; cut 55 mm from b as x; end")
+    .replace("at least 20 mm", "at least 500 mm")
+  expect worst_failures(long_scan) == []
+}
+
+test "of two failures that each need the whole bar, the later is named" {
+  expect worst_failures(
+    sample(
+      "run scan on b; if failed; cut 50 mm from b as x; stop; end; run scan on b; if failed; cut 50 mm from b as y; end"
+    )
+  ) == [106]
+}
+
 test "lengths that overflow are refused" {
   expect shortest("cut 9000000000000000 mm from b as x") == 9_000_000_000_000_000
   expect shortest("cut 9000000000000000 mm from b as x, y") fails TooLong { line: 101 }
@@ -54,4 +76,34 @@ test "in the model, the shortest bar never runs out, and a hair less does" (seed
 
   // A plan that goes on with a destroyed bar fails for that reason, at any length.
   if not troubles.has(:destroyed) { expect troubles_of_bar(sketch, bar - 0.001).has(:shortage) }
+}
+
+// Compares a random plan's worst branch with the model's, and returns the tests that fail on it.
+fn compare_worst_branch(seed: u64) -> List<Int> {
+  var rng = random.new(seed)
+  sketch = model.random_sketch(edit rng)
+  parsed = parser.parse(sketch.text())
+  branches = sketch.every_branch(shortest_bar(parsed) - 0.001)
+  of_bar = branches.map(branch => {
+    branch.findings.filter(((use, _)) => use.piece == 0).map(((_, it)) => checker.kind_of(it))
+  })
+
+  // The model takes no more steel from a destroyed bar, so it can't tell which branch needs most.
+  if of_bar.any(kinds => kinds.has(:destroyed)) { return [] }
+
+  var short = List<List<Int>>()
+  for index, kinds in of_bar {
+    if kinds.has(:shortage) { short.push(branches[index].failing) }
+  }
+
+  // Of those that run short, this one passes at the first test where it differs from any other.
+  expected = short.min_by(failing => failing.map(line => -line)) else panic("none runs short")
+  expect worst_failures(sketch.text()) == expected
+  copy expected
+}
+
+test "in the model, the worst branch runs short, and no branch that passes sooner does" {
+  set_time_limit(120s)
+  expect List.filled_by(1500, seed => compare_worst_branch(u64(seed))).count(it => it.size > 0)
+    >= 100
 }
