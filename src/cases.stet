@@ -2,16 +2,42 @@
 import ./length { Length, Mm }
 import ./piece { Fault, History, Piece, Spent }
 import ./plan { Outcome, Plan, Work }
+import ./rules { Steel }
 
 pub type State =
   | not_cut
   | lost  // Its cut couldn't be made. That was reported, so its later steps aren't checked.
   | exists(Piece)
 
+pub spec fn State.steel(self) -> Steel {
+  match self {
+    :not_cut => :not_cut
+    :lost => :lost
+    :exists(piece) => match piece.spent {
+      none => :usable(piece.length, piece.history)
+      some(:destroyed(_)) => :destroyed
+      some(:used_up(_) | :ran_out(_)) => :out_of_steel
+    }
+  }
+}
+
 // The piece is in this state on every branch that has these outcomes.
 pub data Case { state: State, route: List<Outcome> = [] }
 
 pub type Trouble = not_cut | unfit(Fault)
+
+// A step is reported once for each kind of trouble, however many branches have it.
+pub type Kind = not_cut | destroyed | shortage | too_long | wrong_condition
+
+pub fn kind_of(trouble: Trouble) -> Kind {
+  :unfit(fault) = trouble else return :not_cut
+  match fault {
+    :spent(:destroyed(_)) => :destroyed
+    :spent(:used_up(_) | :ran_out(_)) | :too_short(_, _) => :shortage
+    :too_long(_, _) => :too_long
+    :wrong_condition(_, _) => :wrong_condition
+  }
+}
 
 // What a step did with a piece. Only a cut makes a `new_piece`.
 pub data Worked { troubles: List<Trouble> = [], new_piece: State = :lost }
@@ -21,6 +47,16 @@ pub fn State.work(edit self, work: Work, saw: Length, line: Int) -> Worked {
   claim if old self is :exists(piece) and piece.spent is some(spent) {
     result.troubles == [:unfit(:spent(spent))] and result.new_piece is :lost and self == old self
   }
+
+  // It finds the troubles that the rules give, and leaves the pieces as they say.
+  spec before = (old self).steel()
+  claim every kind: Kind {
+    (any trouble in result.troubles { kind_of(trouble) == kind })
+      == rules.has_trouble(before, work, kind)
+  }
+
+  claim @steel() == rules.remains(before, work, saw)
+  claim if work is :cut(_, wanted) { result.new_piece.steel() == rules.offcut(before, wanted) }
 
   if self is :not_cut { return Worked { troubles: [:not_cut] } }
   :exists(piece) = edit self else return Worked {}

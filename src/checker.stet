@@ -3,26 +3,13 @@
 // A plan with n retests has 2^n branches, so they aren't followed one by one. A step's effect
 // depends on just the piece that it's given, and any test may pass or fail. So it's exact to keep
 // each piece's cases apart from the others', and to join them at the end of each `if failed`.
-import ./cases { Case, Pruner, Trouble }
+import ./cases { Case, Pruner, Trouble, kind_of }
 import ./length { Length }
 import ./piece { Piece }
 import ./plan { Outcome, PieceId, Plan, Work }
 
 // It happens on every branch that reaches the line with these outcomes.
 pub data Problem { line: Int, piece: PieceId, work: Work, trouble: Trouble, route: List<Outcome> }
-
-// A step is reported once for each kind of trouble, however many branches have it.
-pub type Kind = not_cut | destroyed | shortage | too_long | wrong_condition
-
-pub fn kind_of(trouble: Trouble) -> Kind {
-  :unfit(fault) = trouble else return :not_cut
-  match fault {
-    :spent(:destroyed(_)) => :destroyed
-    :spent(:used_up(_) | :ran_out(_)) | :too_short(_, _) => :shortage
-    :too_long(_, _) => :too_long
-    :wrong_condition(_, _) => :wrong_condition
-  }
-}
 
 type Pieces = Map<PieceId, List<Case>>
 

@@ -1,4 +1,5 @@
 import random
+import ./cases { Kind }
 import ./model
 import ./parser
 import ./samples { sample }

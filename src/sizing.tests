@@ -1,5 +1,5 @@
 import random
-import ./checker
+import ./cases
 import ./model
 import ./parser
 import ./samples { sample }
@@ -62,9 +62,9 @@ test "lengths that overflow are refused" {
 }
 
 // The troubles that the bar itself has, on any branch of the model.
-fn troubles_of_bar(sketch: model.Sketch, bar: Mm) -> List<checker.Kind> {
+fn troubles_of_bar(sketch: model.Sketch, bar: Mm) -> List<cases.Kind> {
   findings = sketch.every_branch(bar).flat_map(branch => branch.findings)
-  findings.filter(((use, _)) => use.piece == 0).map(((_, trouble)) => checker.kind_of(trouble))
+  findings.filter(((use, _)) => use.piece == 0).map(((_, trouble)) => cases.kind_of(trouble))
 }
 
 test "in the model, the shortest bar never runs out, and a hair less does" (seed: u64) {
@@ -85,7 +85,7 @@ fn compare_worst_branch(seed: u64) -> List<Int> {
   parsed = parser.parse(sketch.text())
   branches = sketch.every_branch(shortest_bar(parsed) - 0.001)
   of_bar = branches.map(branch => {
-    branch.findings.filter(((use, _)) => use.piece == 0).map(((_, it)) => checker.kind_of(it))
+    branch.findings.filter(((use, _)) => use.piece == 0).map(((_, it)) => cases.kind_of(it))
   })
 
   // The model takes no more steel from a destroyed bar, so it can't tell which branch needs most.
