@@ -2,7 +2,7 @@
 import ./cases { Kind }
 import ./length { Mm }
 import ./piece { Method }
-import ./plan { Work }
+import ./plan { Outcome, Plan, Step, Work, depth_after }
 
 // One piece, at one point of one branch. It's `lost` if its cut couldn't be made.
 pub spec type Steel =
@@ -53,4 +53,66 @@ pub spec fn remains(steel: Steel, work: Work, saw: Mm) -> Steel {
 pub spec fn offcut(parent: Steel, wanted: Mm) -> Steel {
   :usable(length, history) = parent else return :lost
   if length >= wanted { :usable(wanted, history) } else { :lost }
+}
+
+// Picks a branch, with an outcome for each `if failed` that it reaches, in order. A test passes
+// unless its outcome says that it fails, so any list picks a branch, and each branch has a list.
+pub spec data Results { outcomes: List<Outcome> }
+
+// The cuts, treatments and tests on a branch.
+pub spec fn steps_taken(of: Plan, outcomes: [Outcome]) -> [Step] { follow(of, 0, 0, outcomes, []) }
+
+// Adds the steps that a branch takes from `at` on to those that are `done`.
+pub spec fn follow(of: Plan, at: Int, depth: Int, outcomes: [Outcome], done: [Step]) -> [Step] {
+  decreases max(of.steps.size - at, 0)
+
+  step = of.steps.get(at) else return done
+  match step.action {
+    :use(_, _) if depth == 0 => follow(of, at + 1, 0, outcomes, done + [step])
+    :stop if depth == 0 => done
+    :if_failed(test_line) if depth == 0 and outcomes.size > 0 => {
+      has_failed = outcomes[0].failed and outcomes[0].test_line == test_line
+      follow(of, at + 1, if has_failed { 0 } else { 1 }, outcomes[1..], done)
+    }
+    else => follow(of, at + 1, depth_after(step.action, depth), outcomes, done)
+  }
+}
+
+// How a piece is after these steps, if the bar began with this length.
+pub spec fn steel_after(steps: [Step], saw: Mm, bar: Mm, piece: Int) -> Steel {
+  last = steps.last() else return if piece == plan.bar { :usable(bar, []) } else { :not_cut }
+  earlier = steps[..steps.size - 1]
+  match last.action {
+    :use(parent, :cut(new_piece, wanted)) if new_piece == piece => {
+      offcut(steel_after(earlier, saw, bar, parent), wanted)
+    }
+    :use(used, work) if used == piece => remains(steel_after(earlier, saw, bar, piece), work, saw)
+    else => steel_after(earlier, saw, bar, piece)
+  }
+}
+
+// A kind of trouble that a line has with the piece that it's given.
+pub spec data Issue { line: Int, piece: Int, kind: Kind }
+
+pub spec fn raises(step: Step, steel: Steel, issue: Issue) -> Bool {
+  step.line == issue.line
+    and step.action is :use(piece, work)
+    and piece == issue.piece
+    and has_trouble(steel, work, issue.kind)
+}
+
+// Whether the issue comes up as these steps are carried out.
+pub spec fn meets(steps: [Step], saw: Mm, bar: Mm, issue: Issue) -> Bool {
+  last = steps.last() else return false
+  earlier = steps[..steps.size - 1]
+  meets(earlier, saw, bar, issue)
+    or raises(last, steel_after(earlier, saw, bar, issue.piece), issue)
+}
+
+pub spec fn is_on_a_branch(of: Plan, bar: Mm, issue: Issue) -> Bool {
+  any results: Results { meets(steps_taken(of, results.outcomes), of.saw, bar, issue) }
+}
+
+pub spec fn works_on_every_branch(of: Plan, bar: Mm) -> Bool {
+  every issue: Issue { not is_on_a_branch(of, bar, issue) }
 }
