@@ -1,6 +1,7 @@
 // Turns a plan's text into steps. It refuses what's wrong on its face, such as an unknown name, and
 // leaves what depends on a piece's state to the checker.
 import ./declarations { Declarations }
+import ./length { PositiveLength }
 import ./plan { Action, PieceId, Plan, Step }
 import ./words { mistake }
 
@@ -13,6 +14,8 @@ type Parser {
   open_ifs: List<OpenIf> = [],
   is_reachable: Bool = true,
 }
+  claim plan.are_pieces_apart(@steps, @pieces.size)
+  claim every _, piece in @pieces { piece < @pieces.size }
 
 type OpenIf { line: Int, has_else: Bool = false, failure_goes_on: Bool = false }
 
@@ -39,7 +42,7 @@ fn Parser.finish(self) -> Plan {
   saw = @declared.saw else fail mistake("the plan needs a 'saw' line")
   bar = @declared.bar else fail mistake("the plan needs a 'bar' line")
   if @steps.is_empty() { fail mistake("the plan has no steps") }
-  Plan { saw, bar_length: bar.length, names: @pieces.keys(), steps: @steps }
+  Plan.new(saw, bar.length, @pieces.keys(), @steps)
 }
 
 fn Parser.add_line(edit self, line: [Str], number: Int) {
@@ -62,9 +65,7 @@ fn Parser.add_line(edit self, line: [Str], number: Int) {
     ["cut", size, "mm", "from", parent_name, "as", ..] => {
       length = words.positive_length(size)
       parent = @piece(parent_name)
-      for name in words.names(line[6..]) {
-        @add(number, :use(parent, :cut(@new_piece(name), length)))
-      }
+      for name in words.names(line[6..]) { @add_cut(number, parent, name, length) }
     }
     ["cut", ..] => fail mistake("expected 'cut LENGTH mm from PIECE as NAME, ...'")
     ["apply", treatment, "to", ..] => {
@@ -90,13 +91,21 @@ fn Parser.add_line(edit self, line: [Str], number: Int) {
   }
 }
 
-fn Parser.add(edit self, line: Int, take action: Action) { @steps.push(Step { line, action }) }
+fn Parser.add(edit self, line: Int, take action: Action) {
+  proved require if action is :use(piece, work) { piece < @pieces.size and work is not :cut(_, _) }
+
+  @steps.push(Step { line, action })
+}
 
 fn Parser.piece(self, name: Str) -> PieceId {
   @pieces.get(name) else fail mistake("'{name}' is neither the bar nor a piece that's cut above")
 }
 
 fn Parser.piece_list(self, list: [Str]) -> List<PieceId> {
+  claim if succeeds {
+    every piece in result { piece < @pieces.size }
+  }
+
   var seen = Set<PieceId>()
   for name in words.names(list) {
     piece = @piece(name)
@@ -107,11 +116,13 @@ fn Parser.piece_list(self, list: [Str]) -> List<PieceId> {
   seen.keys()
 }
 
-fn Parser.new_piece(edit self, name: Str) -> PieceId {
+fn Parser.add_cut(edit self, line: Int, parent: PieceId, name: Str, length: PositiveLength) {
+  proved require parent < @pieces.size
+
   if @pieces.has(name) { fail mistake("there is already a piece named '{name}'") }
   id = @pieces.size
   @pieces[name] = id
-  id
+  @steps.push(Step { line, action: :use(parent, :cut(id, length)) })
 }
 
 fn Parser.open_if(edit self, line: Int) {

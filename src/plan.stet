@@ -2,12 +2,48 @@
 import ./length { Length, PositiveLength }
 import ./piece { Method }
 
-// A position in `Plan.names`. No two cuts make the same piece.
+// A position in `Plan.names`.
 pub type PieceId = Size
 
 pub const bar: PieceId = 0
 
-pub data Plan { saw: Length, bar_length: PositiveLength?, names: List<Text>, steps: List<Step> }
+pub type Plan {
+  pub readonly saw: Length,
+  pub readonly bar_length: PositiveLength?,
+  pub readonly names: List<Text>,
+  pub readonly steps: List<Step>,
+}
+  claim are_pieces_apart(@steps, @names.size)
+
+pub fn Plan.new(
+  saw: Length,
+  bar_length: PositiveLength?,
+  take names: List<Text>,
+  take steps: List<Step>,
+) -> Plan {
+  proved require are_pieces_apart(steps, names.size)
+
+  Plan { saw, bar_length, names, steps }
+}
+
+// Each piece is one of `count`, and each cut makes one that hasn't come up before. So no cut can
+// replace the bar or a destroyed specimen.
+pub spec fn are_pieces_apart(steps: [Step], count: Int) -> Bool {
+  every at, step in steps {
+    if step.action is :use(piece, work) {
+      piece < count
+        and if work is :cut(new_piece, _) {
+          bar < new_piece < count
+            and piece != new_piece
+            and every earlier in 0..at { not steps[earlier].mentions(new_piece) }
+        }
+    }
+  }
+}
+
+pub spec fn Step.mentions(self, piece: Int) -> Bool {
+  @action is :use(used, work) and (used == piece or (work is :cut(made, _) and made == piece))
+}
 
 // A line that lists several pieces has a step for each.
 pub data Step { line: Int, action: Action }
