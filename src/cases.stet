@@ -1,7 +1,8 @@
 // The states that one piece can be in at one point of a plan, over all the branches that get there.
 import ./length { Length, Mm }
 import ./piece { Fault, History, Piece, Spent }
-import ./plan { Outcome, Plan, Work }
+import ./plan { Outcome, Plan, Step, Work }
+import ./proofs/pruning { Risk, has_risk }
 import ./rules { Steel }
 
 pub type State =
@@ -88,12 +89,27 @@ fn Case.after(self, outcome: Outcome) -> Case { Case { state: @state, route: @ro
 
 // Keeps a piece's cases few, however many branches there are. `hopeful` has each history that a
 // test accepts, or may accept after more treatments. `cuts_on_line` counts each line's cuts.
-pub type Pruner { hopeful: Set<History>, cuts_on_line: Map<Int, Int> }
+pub type Pruner {
+  pub readonly of: ProofOnly<Plan>,
+  hopeful: Set<History>,
+  cuts_on_line: Map<Int, Int>,
+}
+  claim every step in @of.steps { has_hopes_of(@hopeful, step) }
+
+spec fn has_hopes_of(hopeful: Set<History>, step: Step) -> Bool {
+  if step.action is :use(_, :run(method)) and method.conditions is :one_of(accepted) {
+    every history in accepted {
+      every size in 0..=history.size { hopeful.has(history[..size]) }
+    }
+  }
+}
 
 // Cases in one group meet the same kinds of trouble from here on, but for their lengths.
 type Group = not_cut | lost | destroyed | out_of_steel | hopeful(History) | hopeless
 
 pub fn Pruner.new(of: Plan) -> Pruner {
+  claim identical(result.of, of)
+
   var hopeful = Set<History>(), cuts_on_line = Map<Int, Int>()
   for step in of.steps {
     if step.action is :use(_, :cut(_, _)) { cuts_on_line.increment(step.line) }
@@ -104,7 +120,7 @@ pub fn Pruner.new(of: Plan) -> Pruner {
     }
   }
 
-  Pruner { hopeful, cuts_on_line }
+  Pruner { of: proof_only(of), hopeful, cuts_on_line }
 }
 
 // Whether a piece that's spent like this in all the cases that were kept is so on every branch. At
@@ -119,6 +135,8 @@ pub fn Pruner.speaks_for_all(self, spent: Spent) -> Bool {
 
 // Drops the cases that can't show a kind of problem that the others don't.
 pub fn Pruner.prune(self, take cases: List<Case>) -> List<Case> {
+  claim every risk: Risk { has_risk(@of, result, risk) == has_risk(@of, cases, risk) }
+
   // If every branch leads to the same state, a report needn't name any of them.
   state = cases[0].state
   is_doubtful =
@@ -127,12 +145,61 @@ pub fn Pruner.prune(self, take cases: List<Case>) -> List<Case> {
 
   // Ties then go to the route that's quickest to read.
   cases.sort_by(case => case.route.size)
+  kept = @extremes_of_groups(cases)
+  proof pruning.keeps_risks(@of, kept, cases)
+  kept
+}
+
+fn Pruner.extremes_of_groups(self, cases: [Case]) -> List<Case> {
+  claim pruning.are_among(result, cases)
+  claim every case in cases { pruning.surround(@of, result, case.state.steel()) }
+
   var kept = List<Case>()
-  for _, alike in cases.group_by(case => @group(case.state)) {
-    for index in extremes(alike) { kept.push(alike[index]) }
+  groups = cases.group_by(case => @group(case.state))
+  for group, alike in groups {
+    invariant pruning.are_among(kept, cases)
+    invariant every case in cases {
+      _rest.has(@group(case.state)) or pruning.surround(@of, kept, case.state.steel())
+    }
+
+    prove every case in alike { cases.has(case) and @group(case.state) == group }
+    prove every case in cases {
+      if @group(case.state) == group { alike.has(case) }
+    }
+
+    prove every a in alike {
+      every b in alike { pruning.are_alike(@of, a.state.steel(), b.state.steel()) }
+    } by {
+      same_group(self, a.state, b.state)
+    }
+
+    ends = extremes(alike)
+    prove every case in alike { pruning.surround(@of, ends, case.state.steel()) }
+    kept.append(ends)
   }
 
   kept
+}
+
+proof fn same_group(pruner: Pruner, a: State, b: State) {
+  claim if pruner.group(a) == pruner.group(b) { pruning.are_alike(pruner.of, a.steel(), b.steel()) }
+
+  if a is :exists(piece) { no_hope(pruner, piece.history) }
+  if b is :exists(piece) { no_hope(pruner, piece.history) }
+}
+
+proof fn no_hope(pruner: Pruner, history: History) {
+  claim pruner.hopeful.has(history) or pruning.is_hopeless(pruner.of, history)
+
+  prove every step in pruner.of.steps {
+    if step.action is :use(_, :run(method)) and method.conditions is :one_of(accepted) {
+      every condition in accepted {
+        if history.is_prefix_of(condition) {
+          condition[..history.size] == history and pruner.hopeful.has(condition[..history.size])
+        }
+      }
+    }
+  }
 }
 
 fn Pruner.group(self, state: State) -> Group {
@@ -148,20 +215,31 @@ fn Pruner.group(self, state: State) -> Group {
   }
 }
 
-// Returns the positions of the cases that stand for a group. If any case is too short or too long
-// for a later step, the shortest or the longest is. One with a different past is kept as well, so
-// that cases which all look the same really are the same on every branch.
-fn extremes(alike: [Case]) -> Set<Int> {
-  pieces = alike.filter_map(case => if case.state is :exists(piece) { piece } else { none })
-  shortest = pieces.find_min_by(piece => piece.length) else return Set.of([0])
-  longest = pieces.find_min_by(piece => -Mm(piece.length)) else panic("there is a shortest")
-  different = pieces.find_where(piece => {
-    if piece.spent is none {
-      piece.history != pieces[shortest].history
-    } else {
-      piece.spent != pieces[shortest].spent
-    }
-  })
+// Returns the cases that stand for a group. If any case is too short or too long for a later step,
+// the shortest or the longest is. One with a different past is kept as well, so that cases which
+// all look the same really are the same on every branch.
+fn extremes(alike: [Case]) -> List<Case> {
+  claim pruning.are_among(result, alike)
+  claim every case in alike {
+    (any kept in result { kept.state.length() <= case.state.length() })
+      and any kept in result { kept.state.length() >= case.state.length() }
+  }
 
-  Set.of([shortest, longest, different else shortest])
+  shortest = alike.find_min_by(case => case.state.length()) else panic("no group is empty")
+  longest = alike.find_min_by(case => -case.state.length()) else panic("no group is empty")
+  different = alike.find_where(case => have_different_pasts(case.state, alike[shortest].state))
+  var kept: List<Case> = [alike[shortest]]
+  if longest != shortest { kept.push(alike[longest]) }
+  if different is some(other) and other != longest { kept.push(alike[other]) }
+  kept
+}
+
+fn State.length(self) -> Mm {
+  if self is :exists(piece) { piece.length } else { 0 }
+}
+
+fn have_different_pasts(a: State, b: State) -> Bool {
+  a is :exists(one)
+    and b is :exists(other)
+    and if one.spent is none { one.history != other.history } else { one.spent != other.spent }
 }
