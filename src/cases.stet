@@ -78,6 +78,9 @@ pub fn State.work(edit self, work: Work, saw: Length, line: Int) -> Worked {
 
 // Brings together a piece's cases from the two arms of a branch.
 pub fn join(test_line: Int, on_failure: [Case], on_pass: [Case]) -> List<Case> {
+  claim pruning.are_among(result, on_pass + on_failure)
+  claim pruning.are_among(on_pass, result) and pruning.are_among(on_failure, result)
+
   if on_failure == on_pass { return copy on_pass }
 
   passed = on_pass.map(case => case.after(Outcome { test_line, failed: false }))

@@ -8,10 +8,12 @@ import ./risk { leads_to }
 // Asks whether a piece can lead to an issue, from some point of a plan on.
 pub spec data Risk { at: Int, depth: Int, piece: Int, issue: Issue }
 
+pub spec fn Risk.is_run_by(self, of: Plan, steel: Steel) -> Bool {
+  leads_to(of, @at, @depth, @piece, steel, @issue)
+}
+
 pub spec fn has_risk(of: Plan, cases: [Case], risk: Risk) -> Bool {
-  any case in cases {
-    leads_to(of, risk.at, risk.depth, risk.piece, case.state.steel(), risk.issue)
-  }
+  any case in cases { risk.is_run_by(of, case.state.steel()) }
 }
 
 // No test that lists its conditions accepts this history, whatever is added to it.
@@ -64,6 +66,13 @@ pub spec fn are_among(kept: [Case], all: [Case]) -> Bool {
   }
 }
 
+pub proof fn keeps_both(of: Plan, both: [Case], one: [Case], other: [Case]) {
+  require are_among(both, other + one), are_among(one, both), are_among(other, both)
+  claim every risk: Risk {
+    has_risk(of, both, risk) == (has_risk(of, one, risk) or has_risk(of, other, risk))
+  }
+}
+
 pub proof fn keeps_risks(of: Plan, kept: [Case], all: [Case]) {
   require are_among(kept, all)
   require every case in all { surround(of, kept, case.state.steel()) }
@@ -71,9 +80,7 @@ pub proof fn keeps_risks(of: Plan, kept: [Case], all: [Case]) {
 
   prove every risk: Risk {
     every case in all {
-      if leads_to(of, risk.at, risk.depth, risk.piece, case.state.steel(), risk.issue) {
-        has_risk(of, kept, risk)
-      }
+      if risk.is_run_by(of, case.state.steel()) { has_risk(of, kept, risk) }
     }
   } by {
     steel = case.state.steel()
