@@ -1,0 +1,116 @@
+// Follows one piece along a branch that has no issue.
+part of guarantees
+
+proof fn has_no_trouble(of: Plan, bar: Mm, outcomes: [Outcome], at: Int) {
+  spec steps = steps_taken(of, outcomes)
+
+  require rules.works_on_every_branch(of, bar), 0 <= at < steps.size
+
+  claim if steps[at].action is :use(piece, work) {
+    steel = steel_after(steps[..at], of.saw, bar, piece)
+    steel is :usable(_, _)
+      and not rules.has_trouble(steel, work, :shortage)
+      and not rules.has_trouble(steel, work, :too_long)
+      and not rules.has_trouble(steel, work, :wrong_condition)
+  }
+
+  prove every issue: Issue { not meets(steps, of.saw, bar, issue) } by {
+    prove not rules.is_on_a_branch(of, bar, issue)
+    prove not meets(steps_taken(of, Results { outcomes }.outcomes), of.saw, bar, issue)
+  }
+
+  prove steps[..steps.size] == steps
+  shorten(steps, of.saw, bar, at + 1)
+  last_is_fine(steps[..at + 1], of.saw, bar)
+  shorten(steps, of.saw, bar, at)
+  none_is_lost(steps[..at], of.saw, bar)
+  prove steps[..at + 1][..at] == steps[..at]
+}
+
+spec fn is_clear(steps: [Step], saw: Mm, bar: Mm) -> Bool {
+  every issue: Issue { not meets(steps, saw, bar, issue) }
+}
+
+proof fn shorten(steps: [Step], saw: Mm, bar: Mm, size: Int) {
+  require is_clear(steps, saw, bar), 0 <= size <= steps.size
+  claim is_clear(steps[..size], saw, bar)
+
+  if size < steps.size {
+    earlier = steps[..steps.size - 1]
+    prove every issue: Issue { not meets(earlier, saw, bar, issue) } by {
+      prove not meets(steps, saw, bar, issue)
+    }
+
+    shorten(earlier, saw, bar, size)
+    prove earlier[..size] == steps[..size]
+  }
+}
+
+proof fn last_is_fine(steps: [Step], saw: Mm, bar: Mm) {
+  require is_clear(steps, saw, bar), steps.size > 0
+  claim if steps[steps.size - 1].action is :use(piece, work) {
+    every kind: Kind {
+      not rules.has_trouble(steel_after(steps[..steps.size - 1], saw, bar, piece), work, kind)
+    }
+  }
+
+  last = steps[steps.size - 1]
+  if last.action is :use(piece, work) {
+    prove every kind: Kind {
+      not rules.has_trouble(steel_after(steps[..steps.size - 1], saw, bar, piece), work, kind)
+    } by {
+      prove not meets(steps, saw, bar, Issue { line: last.line, piece, kind })
+    }
+  }
+}
+
+proof fn none_is_lost(steps: [Step], saw: Mm, bar: Mm) {
+  require is_clear(steps, saw, bar)
+  claim every piece: PieceId { steel_after(steps, saw, bar, piece) is not :lost }
+
+  if steps.size > 0 {
+    shorten(steps, saw, bar, steps.size - 1)
+    none_is_lost(steps[..steps.size - 1], saw, bar)
+    last_is_fine(steps, saw, bar)
+  }
+}
+
+proof fn stays_destroyed(
+  steps: [Step],
+  saw: Mm,
+  bar: Mm,
+  piece: Int,
+  test: Int,
+  later: Int,
+  count: Int,
+) {
+  require are_pieces_apart(steps, count), 0 <= test < later <= steps.size
+  require steps[test].action is :use(used, :run(method))
+    and used == piece
+    and method.effect is :destroys
+  require steel_after(steps[..test], saw, bar, piece) is :usable(_, _)
+  claim steel_after(steps[..later], saw, bar, piece) is :destroyed
+
+  prove steps[..later][..later - 1] == steps[..later - 1]
+
+  if later > test + 1 {
+    stays_destroyed(steps, saw, bar, piece, test, later - 1, count)
+  }
+}
+
+proof fn keeps_treatments(steps: [Step], saw: Mm, bar: Mm, cut: Int, later: Int, count: Int) {
+  require are_pieces_apart(steps, count), 0 <= cut < later <= steps.size
+  claim if steps[cut].action is :use(parent, :cut(piece, _))
+      and steel_after(steps[..later], saw, bar, piece) is :usable(_, history) {
+    steel_after(steps[..cut], saw, bar, parent) is :usable(_, inherited)
+      and history
+        == inherited + steps[cut + 1..later].flat_map(step => treatments_given(step, piece))
+  }
+
+  prove steps[..later][..later - 1] == steps[..later - 1]
+
+  if later > cut + 1 {
+    keeps_treatments(steps, saw, bar, cut, later - 1, count)
+    prove steps[cut + 1..later] == steps[cut + 1..later - 1] + [steps[later - 1]]
+  }
+}
