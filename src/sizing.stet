@@ -1,7 +1,12 @@
 // Works out the shortest bar that covers every branch, in one pass from the last step to the first.
 // Only steps that use the bar itself count, since a longer bar doesn't make a cut piece longer.
+part proofs/sizing
+
+import ./cases { Kind }
 import ./length { Length, Mm }
 import ./plan { Outcome, Plan, Step, Work, depth_after }
+import ./proofs/apart
+import ./rules { Issue, Results, follow, steps_taken }
 
 // The least that two lengths can differ by.
 const hair: Mm = 0.001
@@ -33,13 +38,41 @@ spec fn is_need(of: Plan, at: Int, depth: Int, need: Mm) -> Bool {
   every left: Length { is_enough(of, at, depth, left) == (left >= need) }
 }
 
+// Whether some step has this kind of trouble with the bar itself.
+pub spec fn bar_meets(steps: [Step], saw: Mm, bar: Mm, kind: Kind) -> Bool {
+  any issue: Issue {
+    issue.piece == plan.bar and issue.kind == kind and rules.meets(steps, saw, bar, issue)
+  }
+}
+
+pub spec fn runs_short(of: Plan, bar: Mm, outcomes: [Outcome]) -> Bool {
+  bar_meets(steps_taken(of, outcomes), of.saw, bar, :shortage)
+}
+
 pub fn shortest_bar(of: Plan) -> Length fails TooLong {
   // This bar and every longer one is enough on every branch, and no shorter one is.
   claim if succeeds {
     every bar: Length { is_enough(of, 0, 0, bar) == (bar >= result) }
   }
 
-  needs(of).at_start
+  // The same, by the rules that the checker follows. `worst_branch` shows that no less will do.
+  claim if succeeds {
+    every bar: Length {
+      every results: Results { bar < result or not runs_short(of, bar, results.outcomes) }
+    }
+  }
+
+  shortest = needs(of).at_start
+  prove every bar: Length {
+    every results: Results {
+      if bar >= shortest { not runs_short(of, bar, results.outcomes) }
+    }
+  } by {
+    stays_enough(of, bar, 0, 0, results.outcomes, [])
+    never_runs_short(of, bar, results.outcomes)
+  }
+
+  shortest
 }
 
 // How much of the bar has to be left. `on_pass` has an item for each step, which at an `if_failed`

@@ -1,0 +1,88 @@
+// Ties the sizing's account of the bar's length to the rules that the checker follows.
+part of sizing
+
+// What remains of the bar after these steps, or none if it wasn't enough for one of them.
+spec fn left_by(steps: [Step], saw: Mm, bar: Mm) -> Mm? {
+  last = steps.last() else return bar
+  left = left_by(steps[..steps.size - 1], saw, bar) else return none
+  match last.action {
+    :use(piece, work) if piece == plan.bar => match work {
+      :cut(_, length) if left >= length => max(left - length - saw, 0)
+      :treat(_) if left > 0 => left
+      :run(method) if left >= method.shortest => left
+      else => none
+    }
+    else => left
+  }
+}
+
+proof fn left_follows_rules(steps: [Step], saw: Length, bar: Mm, count: Int) {
+  spec steel = rules.steel_after(steps, saw, bar, plan.bar)
+
+  require plan.are_pieces_apart(steps, count), bar >= 0
+
+  claim if left_by(steps, saw, bar) is some(left) {
+    not bar_meets(steps, saw, bar, :shortage) and left >= 0 and match steel {
+      :usable(length, _) => length == left and (length > 0 or bar == 0)
+      :out_of_steel => left == 0
+      else => steel is :destroyed
+    }
+  }
+
+  claim if left_by(steps, saw, bar) is none and bar > 0 {
+    bar_meets(steps, saw, bar, :shortage) or bar_meets(steps, saw, bar, :destroyed)
+  }
+
+  if steps.last() is some(last) {
+    earlier = steps[..steps.size - 1]
+    left_follows_rules(earlier, saw, bar, count)
+    meets_last(steps, saw, bar, :shortage)
+    meets_last(steps, saw, bar, :destroyed)
+  }
+}
+
+proof fn meets_last(steps: [Step], saw: Mm, bar: Mm, kind: Kind) {
+  require steps.size > 0
+
+  spec earlier = steps[..steps.size - 1]
+  spec last = steps[steps.size - 1]
+  spec issue = Issue { line: last.line, piece: plan.bar, kind }
+  claim bar_meets(steps, saw, bar, kind)
+    == (bar_meets(earlier, saw, bar, kind)
+      or rules.raises(last, rules.steel_after(earlier, saw, bar, plan.bar), issue))
+
+  prove every other: Issue {
+    if rules.meets(earlier, saw, bar, other) { rules.meets(steps, saw, bar, other) }
+  }
+
+  prove if rules.raises(last, rules.steel_after(earlier, saw, bar, plan.bar), issue) {
+    rules.meets(steps, saw, bar, issue)
+  }
+}
+
+proof fn stays_enough(of: Plan, bar: Mm, at: Int, depth: Int, outcomes: [Outcome], done: [Step]) {
+  require left_by(done, of.saw, bar) is some(left) and is_enough(of, at, depth, left)
+  decreases max(of.steps.size - at, 0)
+  claim left_by(follow(of, at, depth, outcomes, done), of.saw, bar) is not none
+
+  if of.steps.get(at) is some(step) {
+    if depth == 0 and step.action is :use(_, _) {
+      next = done + [step]
+      prove next[..next.size - 1] == done
+      stays_enough(of, bar, at + 1, 0, outcomes, next)
+    } else if depth == 0 and step.action is :if_failed(_) and outcomes.size > 0 {
+      stays_enough(of, bar, at + 1, 0, outcomes[1..], done)
+      stays_enough(of, bar, at + 1, 1, outcomes[1..], done)
+    } else if depth != 0 or step.action is not :stop {
+      stays_enough(of, bar, at + 1, depth_after(step.action, depth), outcomes, done)
+    }
+  }
+}
+
+proof fn never_runs_short(of: Plan, bar: Mm, outcomes: [Outcome]) {
+  require bar >= 0, left_by(steps_taken(of, outcomes), of.saw, bar) is not none
+  claim not runs_short(of, bar, outcomes)
+
+  apart.on_every_branch(of, outcomes)
+  left_follows_rules(steps_taken(of, outcomes), of.saw, bar, of.names.size)
+}
