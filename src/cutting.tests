@@ -15,7 +15,7 @@ test "the worst branch of a plan that works is the model's, and needs all of the
     compared += 1
 
     worst = sizing.worst_branch(parsed)
-    failing = worst.failures.map(outcome => outcome.test_line)
+    failing = worst.failures().map(outcome => outcome.test_line)
     expected = sketch.follow(failing, bar_length)
     expect worst.steps.map(step => step.line) == expected.reached.map(use => use.line)
     expect not sketch.follow(failing, bar_length - 0.001).findings.is_empty()

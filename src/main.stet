@@ -33,7 +33,7 @@ fn review(text: Str, bar: PositiveLength?) -> (Exit, Text) {
   worst = sizing.worst_branch(plan)
 
   reporter = Reporter.new(plan)
-  summary = report.summary(problems.size, shortest, given) + reporter.worst_branch(worst.failures)
+  summary = report.summary(problems.size, shortest, given) + reporter.worst_branch(worst.failures())
   if not problems.is_empty() {
     listed = problems.map(problem => reporter.problem(problem)).join("")
     return (:has_problems, "{listed}\n{summary}")

@@ -3,7 +3,7 @@
 part proofs/sizing
 
 import ./cases { Kind }
-import ./length { Length, Mm }
+import ./length { Length, Mm, PositiveLength }
 import ./plan { Outcome, Plan, Step, Work, depth_after }
 import ./proofs/apart
 import ./rules { Issue, Results, follow, steps_taken }
@@ -81,13 +81,14 @@ type Needs { at_start: Length, on_pass: List<Length> }
 
 fn needs(of: Plan) -> Needs fails TooLong {
   claim if succeeds { is_need(of, 0, 0, result.at_start) }
+  claim if succeeds { knows_passes(of, 0, result.on_pass) }
 
   var need: Length = 0, on_pass = List<Length>.filled(of.steps.size, 0)
 
   // For each arm that this step is in, the need of a branch that passes over it.
   var beyond = List<Length>()
   for at, step in reverse of.steps {
-    invariant is_need(of, at, 0, need)
+    invariant is_need(of, at, 0, need) and knows_passes(of, at, on_pass)
     invariant every level, later in beyond { is_need(of, at, beyond.size - level, later) }
 
     match step.action {
@@ -118,25 +119,53 @@ fn need_before(work: Work, saw: Length, after: Length) -> Length? {
   }
 }
 
-// One way through a plan: the tests that fail on it, and the steps that it takes.
-pub data Branch { failures: List<Outcome> = [], steps: List<Step> = [] }
+// One way through a plan: the outcome at each `if failed` that it reaches, and the steps it takes.
+pub data Branch { outcomes: List<Outcome> = [], steps: List<Step> = [] }
 
-// Returns a branch that needs all of the shortest bar. A test fails on it only if every branch that
-// passes there would do with less.
+pub fn Branch.failures(self) -> List<Outcome> { @outcomes.filter(outcome => outcome.failed) }
+
+// Returns a branch that needs all of the shortest bar.
 pub fn worst_branch(of: Plan) -> Branch fails TooLong {
+  claim if succeeds { result.steps == steps_taken(of, result.outcomes) }
+
+  // Any shorter bar runs out on it, unless the plan goes on using the bar after destroying it.
+  claim if succeeds and shortest_bar(of) returns shortest {
+    every bar: PositiveLength {
+      bar >= shortest
+        or runs_short(of, bar, result.outcomes)
+        or bar_meets(result.steps, of.saw, bar, :destroyed)
+    }
+  }
+
+  // A test fails on it only if every branch that passes there instead would do with a shorter bar.
+  claim if succeeds and shortest_bar(of) returns shortest {
+    are_failures_needed(of, shortest - hair, result.outcomes)
+  }
+
   need = needs(of)
+  spec bar = need.at_start - hair
 
   // This is what remains of a bar that's a hair too short, until it runs out.
   var left = Length.of(need.at_start - hair)
   var branch = Branch {}, depth = 0
   for at, step in of.steps {
+    invariant depth >= 0 and has_led_to(of, branch, at, depth)
+    invariant are_failures_needed(of, bar, branch.outcomes)
+    invariant if bar < 0 { left is none } else { left == left_by(branch.steps, of.saw, bar) }
+    invariant if left is some(now) { not is_enough(of, at, depth, now) }
+
+    spec before = branch
     match step.action {
       :use(piece, work) => if depth == 0 {
         branch.steps.push(step)
-        if piece == plan.bar and left is some(before) { left = left_after(work, of.saw, before) }
+        prove branch.steps[..branch.steps.size - 1] == before.steps
+        if piece == plan.bar and left is some(now) { left = left_after(work, of.saw, now) }
       }
-      :if_failed(test_line) if depth == 0 and left is some(now) and now >= need.on_pass[at] => {
-        branch.failures.push(Outcome { test_line, failed: true })
+      :if_failed(test_line) if depth == 0 => {
+        failed = left is some(now) and now >= need.on_pass[at]
+        proof takes_outcome(of, bar, branch, at, Outcome { test_line, failed })
+        branch.outcomes.push(Outcome { test_line, failed })
+        if not failed { depth = 1 }
       }
       :if_failed(_) => depth += 1
       :otherwise => if depth <= 1 { depth = 1 - depth }
@@ -145,7 +174,24 @@ pub fn worst_branch(of: Plan) -> Branch fails TooLong {
     }
   }
 
+  prove branch.outcomes + Results { outcomes: [] }.outcomes == branch.outcomes
+  prove branch.steps == steps_taken(of, branch.outcomes)
+  proof no_less_will_do(of, bar, branch.outcomes)
   branch
+}
+
+spec fn are_failures_needed(of: Plan, shorter: Mm, outcomes: [Outcome]) -> Bool {
+  every at, outcome in outcomes {
+    if outcome.failed {
+      every rest: Results {
+        not runs_short(
+          of,
+          shorter,
+          outcomes[..at] + [Outcome { ..outcome, failed: false }] + rest.outcomes,
+        )
+      }
+    }
+  }
 }
 
 // Returns none if there isn't enough for the work.

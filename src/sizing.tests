@@ -35,7 +35,7 @@ test "a branch that stops doesn't need the steel for later steps" {
 }
 
 fn worst_failures(text: Str) -> List<Int> {
-  worst_branch(parser.parse(text)).failures.map(outcome => outcome.test_line)
+  worst_branch(parser.parse(text)).failures().map(outcome => outcome.test_line)
 }
 
 test "a test passes on the worst branch unless failing needs a longer bar" {

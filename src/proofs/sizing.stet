@@ -86,3 +86,98 @@ proof fn never_runs_short(of: Plan, bar: Mm, outcomes: [Outcome]) {
   apart.on_every_branch(of, outcomes)
   left_follows_rules(steps_taken(of, outcomes), of.saw, bar, of.names.size)
 }
+
+spec fn knows_passes(of: Plan, from: Int, on_pass: [Length]) -> Bool {
+  on_pass.size == of.steps.size and every at in max(from, 0)..of.steps.size {
+    if of.steps[at].action is :if_failed(_) { is_need(of, at + 1, 1, on_pass[at]) }
+  }
+}
+
+// Every branch that begins with these outcomes has taken these steps, and is at this depth.
+spec fn has_led_to(of: Plan, branch: Branch, at: Int, depth: Int) -> Bool {
+  every rest: Results {
+    steps_taken(of, branch.outcomes + rest.outcomes)
+      == follow(of, at, depth, rest.outcomes, branch.steps)
+  }
+}
+
+proof fn takes_outcome(of: Plan, bar: Mm, branch: Branch, at: Int, outcome: Outcome) {
+  require has_led_to(of, branch, at, 0), are_failures_needed(of, bar, branch.outcomes)
+  require 0 <= at < of.steps.size,
+    of.steps[at].action is :if_failed(line) and line == outcome.test_line
+  require if outcome.failed {
+    bar >= 0 and left_by(branch.steps, of.saw, bar) is some(left) and is_enough(of, at + 1, 1, left)
+  }
+
+  claim every rest: Results {
+    steps_taken(of, branch.outcomes + [outcome] + rest.outcomes)
+      == follow(of, at + 1, if outcome.failed { 0 } else { 1 }, rest.outcomes, branch.steps)
+  }
+
+  claim are_failures_needed(of, bar, branch.outcomes + [outcome])
+
+  prove every rest: Results {
+    steps_taken(of, branch.outcomes + [outcome] + rest.outcomes)
+      == follow(of, at + 1, if outcome.failed { 0 } else { 1 }, rest.outcomes, branch.steps)
+  } by {
+    goes_on(of, branch, at, outcome, rest.outcomes)
+  }
+
+  passing = Outcome { ..outcome, failed: false }
+  if outcome.failed {
+    prove every rest: Results {
+      not runs_short(of, bar, branch.outcomes + [passing] + rest.outcomes)
+    } by {
+      goes_on(of, branch, at, passing, rest.outcomes)
+      stays_enough(of, bar, at + 1, 1, rest.outcomes, branch.steps)
+      never_runs_short(of, bar, branch.outcomes + [passing] + rest.outcomes)
+    }
+  }
+
+  prove every size in 0..=branch.outcomes.size {
+    (branch.outcomes + [outcome])[..size] == branch.outcomes[..size]
+  }
+
+  prove branch.outcomes[..branch.outcomes.size] == branch.outcomes
+}
+
+proof fn goes_on(of: Plan, branch: Branch, at: Int, outcome: Outcome, rest: [Outcome]) {
+  require has_led_to(of, branch, at, 0)
+  require 0 <= at < of.steps.size,
+    of.steps[at].action is :if_failed(line) and line == outcome.test_line
+  claim steps_taken(of, branch.outcomes + [outcome] + rest)
+    == follow(of, at + 1, if outcome.failed { 0 } else { 1 }, rest, branch.steps)
+
+  longer = Results { outcomes: [outcome] + rest }
+  prove branch.outcomes + [outcome] + rest == branch.outcomes + longer.outcomes
+  prove longer.outcomes[1..] == rest
+}
+
+proof fn no_less_will_do(of: Plan, limit: Mm, outcomes: [Outcome]) {
+  spec steps = steps_taken(of, outcomes)
+
+  require limit < 0 or left_by(steps, of.saw, limit) is none
+
+  claim every bar: PositiveLength {
+    if bar <= limit {
+      runs_short(of, bar, outcomes) or bar_meets(steps, of.saw, bar, :destroyed)
+    }
+  }
+
+  apart.on_every_branch(of, outcomes)
+  prove every bar: PositiveLength {
+    if bar <= limit {
+      runs_short(of, bar, outcomes) or bar_meets(steps, of.saw, bar, :destroyed)
+    }
+  } by {
+    more_is_enough(steps, of.saw, bar, limit)
+    left_follows_rules(steps, of.saw, bar, of.names.size)
+  }
+}
+
+proof fn more_is_enough(steps: [Step], saw: Mm, bar: Mm, longer: Mm) {
+  require bar <= longer
+  claim if left_by(steps, saw, bar) is some(left) {
+    left_by(steps, saw, longer) is some(more) and more >= left
+  }
+}
