@@ -23,6 +23,7 @@ pub type Bench {
 }
   // However the bar and its pieces are cut up, all of its length is accounted for.
   claim @pieces.sum(piece => Mm(piece.length)) + @saw_loss == @bar_length
+  claim @rows.sum(row => Mm(row.saw_loss)) == @saw_loss
 
 // The checker has to have passed the plan with this bar.
 pub fn carry_out(steps: [Step], bar_length: Length, saw: Length) -> Bench {

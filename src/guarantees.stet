@@ -2,11 +2,13 @@
 // checker's kinds of trouble, so a slip in those would show here.
 part proofs/guarantees
 
-import ./cases { Kind }
-import ./length { Mm }
+import ./cases { Kind, kind_of }
+import ./checker
+import ./length { Mm, PositiveLength }
 import ./plan { Outcome, PieceId, Plan, Step, are_pieces_apart }
 import ./proofs/apart
 import ./rules { Issue, Results, meets, steel_after, steps_taken }
+import ./sizing
 
 // Nothing after a destructive test cuts, treats or tests its specimen, or makes another by its
 // name.
@@ -83,4 +85,47 @@ pub proof fn tests_get_suitable_pieces(of: Plan, bar: Mm, outcomes: [Outcome], a
   }
 
   has_no_trouble(of, bar, outcomes, at)
+}
+
+// The checker never finds the bar itself too short if it's as long as the shortest bar, and never
+// passes the plan if it isn't.
+pub proof fn checker_agrees_with_sizing(of: Plan, bar: PositiveLength) {
+  claim if sizing.shortest_bar(of) returns shortest
+      and sizing.worst_branch(of) returns _
+      and checker.check(of, bar) returns problems {
+    if bar >= shortest {
+      every problem in problems {
+        problem.piece != plan.bar or kind_of(problem.trouble) is not :shortage
+      }
+    } else {
+      not problems.is_empty()
+    }
+  }
+
+  if sizing.shortest_bar(of) returns shortest
+      and sizing.worst_branch(of) returns worst
+      and checker.check(of, bar) returns problems {
+    if bar >= shortest {
+      prove every problem in problems {
+        problem.piece != plan.bar or kind_of(problem.trouble) is not :shortage
+      } by {
+        prove checker.is_reported(problems, Issue {
+          line: problem.line,
+          piece: problem.piece,
+          kind: kind_of(problem.trouble),
+        })
+      }
+    } else {
+      prove every issue: Issue {
+        if meets(
+          steps_taken(of, Results { outcomes: worst.outcomes }.outcomes),
+          of.saw,
+          bar,
+          issue,
+        ) {
+          rules.is_on_a_branch(of, bar, issue)
+        }
+      }
+    }
+  }
 }

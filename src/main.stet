@@ -7,6 +7,7 @@ import ./cutting
 import ./length { PositiveLength }
 import ./parser
 import ./report { Reporter }
+import ./rules
 import ./sizing
 
 // Checks a laboratory's test plan on every branch, and finds the shortest bar that covers them all.
@@ -25,6 +26,14 @@ table Exit     | code: u8 {
 }
 
 fn review(text: Str, bar: PositiveLength?) -> (Exit, Text) {
+  // The verdict is about the bar on the command line, or else the plan's, or else the shortest.
+  claim if succeeds
+      and parser.parse(text) returns parsed
+      and sizing.shortest_bar(parsed) returns least {
+    (result.0 is :works)
+      == rules.works_on_every_branch(parsed, bar else parsed.bar_length else least)
+  }
+
   plan = parser.parse(text)
   shortest = sizing.shortest_bar(plan)
   given = bar else plan.bar_length
@@ -51,6 +60,10 @@ fn give_up(exit: Exit, message: Str) -> u8 {
 }
 
 fn main() -> u8 {
+  // A plan that has problems, or that can't be read, never exits with 0.
+  claim every review(_, _) returned reviewed { result != 0 or reviewed.0 is :works }
+  claim if review failed _ { result == 2 }
+
   options = cli.read<Options>("steelplan") catch e { return cli.report(e) }
   bytes = io.reader_or_stdin(options.plan.path()).read_all() catch e {
     return give_up(:bad_input, "{e}")
