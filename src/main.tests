@@ -116,6 +116,35 @@ test "the examples" with scenarios {
   })
 }
 
+test "the cutting list follows pieces that are cut from pieces, and each one's condition"
+    with scenarios {
+  expected = """
+    The plan works on every branch.
+    Shortest bar: 867 mm. The 900 mm bar has 33 mm to spare.
+    Worst branch: charpy fails at line 44, and tensile fails at line 51. Any other test passes.
+
+    Line  Piece  From    Length   Saw    Left  Condition
+      31  b1     sample  150 mm  3 mm  747 mm  untreated
+      42  blank  sample  171 mm  3 mm  573 mm  quenched then tempered
+      43  c1     blank    55 mm  3 mm  113 mm  quenched then tempered
+      43  c2     blank    55 mm  3 mm   55 mm  quenched then tempered
+      43  c3     blank    55 mm  0 mm    0 mm  quenched then tempered
+      46  c4     sample   55 mm  3 mm  515 mm  quenched then tempered
+      46  c5     sample   55 mm  3 mm  457 mm  quenched then tempered
+      46  c6     sample   55 mm  3 mm  399 mm  quenched then tempered
+      50  t1     sample  120 mm  3 mm  276 mm  quenched then tempered
+      54  t2     sample  120 mm  3 mm  153 mm  quenched then tempered then tempered
+      54  t3     sample  120 mm  3 mm   30 mm  quenched then tempered then tempered
+
+    900 mm = 840 mm in pieces + 30 mm lost to the saw + 30 mm left of the bar
+
+    """
+  with_tool(() => {
+    write_file("acceptance", acceptance)
+    expect run_command("acceptance") == CommandResult { stdout: expected }
+  })
+}
+
 type Damage = drop_line(u8) | swap_lines(u8, u8) | copy_line(u8, u8) | set_byte(u16, u8)
 
 test "a damaged plan is checked or refused, with no panic or hang" (damages: List<Damage>) {

@@ -29,6 +29,7 @@ test "each mistake in a step is named, with its line" {
     ("cut 5 mm from x as x", 101, "'x' is neither the bar nor a piece that's cut above"),
     ("cut 5 mm from b as x; cut 5 mm from b as x", 102, "there is already a piece named 'x'"),
     ("cut 5 mm from b as b", 101, "there is already a piece named 'b'"),
+    ("apply aged on b", 101, "expected 'apply TREATMENT to PIECE, ...'"),
     ("apply agd to b", 101, "'agd' isn't listed in a 'treatments' line above"),
     ("apply aged,bent to b", 101, "expected one treatment"),
     ("run pul on b", 101, "no test is named 'pul'"),

@@ -3,12 +3,15 @@
 set -eu
 
 # Writes a plan with $1 retests, one after another or, if $2 is "nested", each inside the last.
+# If $2 is "treated", each retest also treats the bar, with two treatments in turn.
 write_plan() {
   awk -v count="$1" -v shape="$2" 'BEGIN {
-    print "saw 3 mm\nbar b\ntest t\nlength at least 1 mm\ncondition untreated\ndestroys\nend"
+    print "saw 3 mm\nbar b\ntreatments a0, a1\ntest t\nlength at least 1 mm\ndestroys"
+    printf "condition %s\nend\n", shape == "treated" ? "any" : "untreated"
     for (i = 0; i < count; i++) {
       printf "cut 10 mm from b as x%d\nrun t on x%d\nif failed\n", i, i
       printf "cut %.3f mm from b as y%d\nrun t on y%d\n", 20 + i / 1000, i, i
+      if (shape == "treated") printf "apply a%d to b\n", i % 2
       if (shape != "nested") print "end"
     }
     if (shape == "nested") for (i = 0; i < count; i++) print "end"
@@ -37,3 +40,8 @@ expect_run 1 "The plan has 1 problem." --bar 409991.999
 write_plan 500 nested
 expect_run 0 "Shortest bar: 18121.75 mm."
 expect_run 1 "can't cut y499 from b" --bar 18121.749
+
+# The last treatment needs some of the bar to be left behind the last piece and its saw cut.
+write_plan 1000 treated
+expect_run 0 "Shortest bar: 36499.501 mm."
+expect_run 1 "can't apply a1 to b" --bar 36499.5
