@@ -62,7 +62,6 @@ pub fn check(of: Plan, bar_length: Length) -> List<Problem> {
   checker.set(plan.bar, [Case { state: :exists(Piece.untreated(bar_length)) }])
   proof foresees_at_start(checker, of, bar_length)
   for at, step in of.steps {
-    invariant checker.is_for(of)
     invariant every issue: Issue {
       checker.foresees(at, issue) == rules.is_on_a_branch(of, bar_length, issue)
     }
@@ -153,7 +152,7 @@ fn Checker.report(edit self, piece: PieceId, work: Work, line: Int, found: [Find
   }
 
   groups = found.group_by(finding => kind_of(finding.trouble))
-  for kind, alike in groups {
+  for _, alike in groups {
     invariant every issue: Issue {
       is_reported(@problems, issue)
         == (is_reported(old @problems, issue)
@@ -164,7 +163,6 @@ fn Checker.report(edit self, piece: PieceId, work: Work, line: Int, found: [Find
     }
 
     Finding { trouble, route: earlier } = simplest(alike, @pieces[piece].size, @pruner)
-    prove kind_of(trouble) == kind and has_kind(found, kind)
     route = (earlier + @arms.map(arm => arm.outcome)).sorted_by(outcome => outcome.test_line)
     @problems.push(Problem { line, piece, work, trouble, route })
   }
@@ -219,7 +217,6 @@ fn Checker.leave_arm(edit self) -> (Arm, Pieces?) {
   var changes = Pieces()
   undone = arm.before
   for piece, was in undone {
-    invariant @pieces.size == (old @pieces).size
     invariant every other in 0..@pieces.size {
       changed(changes, other, @pieces[other]) == (old @pieces)[other]
         and if _rest.has(other) {
@@ -261,7 +258,6 @@ fn Checker.adopt(edit self, changes: Pieces) {
   claim every risk: Risk { @holds_now(risk) == (old self).holds_with(changes, risk) }
 
   for piece, now in changes {
-    invariant @has_only_set(old self)
     invariant every risk: Risk {
       _rest.has(risk.piece) or @holds_now(risk) == (old self).holds_with(changes, risk)
     }

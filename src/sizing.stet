@@ -150,15 +150,15 @@ pub fn worst_branch(of: Plan) -> Branch fails TooLong {
   var branch = Branch {}, depth = 0
   for at, step in of.steps {
     invariant depth >= 0 and has_led_to(of, branch, at, depth)
+
+    // A test only fails where passing would get through with that bar.
     invariant are_failures_needed(of, bar, branch.outcomes)
     invariant if bar < 0 { left is none } else { left == left_by(branch.steps, of.saw, bar) }
     invariant if left is some(now) { not is_enough(of, at, depth, now) }
 
-    spec before = branch
     match step.action {
       :use(piece, work) => if depth == 0 {
         branch.steps.push(step)
-        prove branch.steps[..branch.steps.size - 1] == before.steps
         if piece == plan.bar and left is some(now) { left = left_after(work, of.saw, now) }
       }
       :if_failed(test_line) if depth == 0 => {
@@ -174,8 +174,6 @@ pub fn worst_branch(of: Plan) -> Branch fails TooLong {
     }
   }
 
-  prove branch.outcomes + Results { outcomes: [] }.outcomes == branch.outcomes
-  prove branch.steps == steps_taken(of, branch.outcomes)
   proof no_less_will_do(of, bar, branch.outcomes)
   branch
 }

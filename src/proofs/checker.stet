@@ -156,7 +156,6 @@ proof fn foresees_at_start(checker: Checker, of: Plan, bar: Length) {
       starts_at_risk(of, bar, piece, issue)
         == (piece < of.names.size and checker.is_at_risk(0, piece, issue))
     } by {
-      prove checker.is_at_risk(0, piece, issue) == checker.risks(0, 0, piece, issue)
       if piece >= of.names.size {
         is_never_used(of, 0, 0, piece, rules.steel_after([], of.saw, bar, piece), issue)
       }
@@ -230,38 +229,11 @@ proof fn branching_is_exact(
   }
 
   if action is :if_failed(_) {
-    prove before.risks(at, 0, piece, issue)
-      == (after.risks(at + 1, 0, piece, issue) or after.risks(at + 1, 1, piece, issue))
     prove every depth in 1..=before.arms.size {
       before.risks(at, depth, piece, issue) == after.risks(at + 1, depth + 1, piece, issue)
     }
-
-    prove every depth in 2..=after.arms.size {
-      before.risks(at, depth - 1, piece, issue) == after.risks(at + 1, depth, piece, issue)
-    }
-  } else if action is :otherwise {
-    passes_over(of, before.cases_at(0, piece), at, 0, piece, issue)
-    prove before.risks(at, 0, piece, issue) == after.risks(at + 1, 1, piece, issue)
-    prove before.risks(at, 1, piece, issue) == after.risks(at + 1, 0, piece, issue)
-    prove every depth in 2..=before.arms.size {
-      before.risks(at, depth, piece, issue) == after.risks(at + 1, depth, piece, issue)
-    }
   } else if action is :end {
     passes_over(of, before.cases_at(0, piece), at, 0, piece, issue)
-    prove after.risks(at + 1, 0, piece, issue)
-      == (before.risks(at, 0, piece, issue) or before.risks(at, 1, piece, issue))
-    prove every depth in 2..=before.arms.size {
-      before.risks(at, depth, piece, issue) == after.risks(at + 1, depth - 1, piece, issue)
-    }
-
-    prove every depth in 1..=after.arms.size {
-      before.risks(at, depth + 1, piece, issue) == after.risks(at + 1, depth, piece, issue)
-    }
-  } else {
-    prove not before.risks(at, 0, piece, issue) and not after.risks(at + 1, 0, piece, issue)
-    prove every depth in 1..=before.arms.size {
-      before.risks(at, depth, piece, issue) == after.risks(at + 1, depth, piece, issue)
-    }
   }
 }
 
@@ -285,20 +257,16 @@ proof fn use_is_exact(
     every depth in 1..=before.arms.size {
       before.risks(at, depth, piece, issue) == after.risks(at + 1, depth, piece, issue)
     }
-  } by {
-    passes_over(of, before.cases_at(depth, piece), at, depth, piece, issue)
   }
 
   // The risks of a new piece come from its parent, and all others stay where they are.
   made = if work is :cut(new_piece, _) { Int(new_piece) } else { used }
-  prove 0 <= used < of.names.size and 0 <= made < of.names.size
   prove every piece in 0..of.names.size {
     if piece != used and piece != made {
       before.risks(at, 0, piece, issue) == after.risks(at + 1, 0, piece, issue)
     }
   }
 
-  prove made == used or not before.risks(at, 0, made, issue)
   prove (is_reported(before.problems, issue) or before.risks(at, 0, used, issue))
     == (is_reported(after.problems, issue)
       or after.risks(at + 1, 0, used, issue)

@@ -14,17 +14,9 @@ proof fn has_no_trouble(of: Plan, bar: Mm, outcomes: [Outcome], at: Int) {
       and not rules.has_trouble(steel, work, :wrong_condition)
   }
 
-  prove every issue: Issue { not meets(steps, of.saw, bar, issue) } by {
-    prove not rules.is_on_a_branch(of, bar, issue)
-    prove not meets(steps_taken(of, Results { outcomes }.outcomes), of.saw, bar, issue)
-  }
-
-  prove steps[..steps.size] == steps
   shorten(steps, of.saw, bar, at + 1)
   last_is_fine(steps[..at + 1], of.saw, bar)
-  shorten(steps, of.saw, bar, at)
   none_is_lost(steps[..at], of.saw, bar)
-  prove steps[..at + 1][..at] == steps[..at]
 }
 
 spec fn is_clear(steps: [Step], saw: Mm, bar: Mm) -> Bool {
@@ -35,15 +27,7 @@ proof fn shorten(steps: [Step], saw: Mm, bar: Mm, size: Int) {
   require is_clear(steps, saw, bar), 0 <= size <= steps.size
   claim is_clear(steps[..size], saw, bar)
 
-  if size < steps.size {
-    earlier = steps[..steps.size - 1]
-    prove every issue: Issue { not meets(earlier, saw, bar, issue) } by {
-      prove not meets(steps, saw, bar, issue)
-    }
-
-    shorten(earlier, saw, bar, size)
-    prove earlier[..size] == steps[..size]
-  }
+  if size < steps.size { shorten(steps[..steps.size - 1], saw, bar, size) }
 }
 
 proof fn last_is_fine(steps: [Step], saw: Mm, bar: Mm) {
@@ -69,7 +53,6 @@ proof fn none_is_lost(steps: [Step], saw: Mm, bar: Mm) {
   claim every piece: PieceId { steel_after(steps, saw, bar, piece) is not :lost }
 
   if steps.size > 0 {
-    shorten(steps, saw, bar, steps.size - 1)
     none_is_lost(steps[..steps.size - 1], saw, bar)
     last_is_fine(steps, saw, bar)
   }
@@ -91,8 +74,6 @@ proof fn stays_destroyed(
   require steel_after(steps[..test], saw, bar, piece) is :usable(_, _)
   claim steel_after(steps[..later], saw, bar, piece) is :destroyed
 
-  prove steps[..later][..later - 1] == steps[..later - 1]
-
   if later > test + 1 {
     stays_destroyed(steps, saw, bar, piece, test, later - 1, count)
   }
@@ -107,10 +88,5 @@ proof fn keeps_treatments(steps: [Step], saw: Mm, bar: Mm, cut: Int, later: Int,
         == inherited + steps[cut + 1..later].flat_map(step => treatments_given(step, piece))
   }
 
-  prove steps[..later][..later - 1] == steps[..later - 1]
-
-  if later > cut + 1 {
-    keeps_treatments(steps, saw, bar, cut, later - 1, count)
-    prove steps[cut + 1..later] == steps[cut + 1..later - 1] + [steps[later - 1]]
-  }
+  if later > cut + 1 { keeps_treatments(steps, saw, bar, cut, later - 1, count) }
 }

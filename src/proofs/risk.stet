@@ -49,9 +49,7 @@ pub proof fn one_piece_at_a_time(of: Plan, bar: Mm, issue: Issue) {
   prove every piece: PieceId {
     if starts_at_risk(of, bar, piece, issue) { rules.is_on_a_branch(of, bar, issue) }
   } by {
-    way = way_to(of, 0, 0, piece, steel_after([], of.saw, bar, piece), issue)
     way_meets_issue(of, bar, 0, 0, [], piece, issue)
-    prove meets(rules.steps_taken(of, Results { outcomes: way }.outcomes), of.saw, bar, issue)
   }
 
   if every piece: PieceId { not starts_at_risk(of, bar, piece, issue) } {
@@ -106,7 +104,6 @@ proof fn way_meets_issue(
   if of.steps.get(at) is some(step) {
     if depth == 0 and step.action is :use(used, work) {
       next = done + [step]
-      prove next[..next.size - 1] == done
       if used == piece and raises(step, steel, issue) {
         stays_met(of, bar, at + 1, 0, way, next, issue)
       } else if used == piece
@@ -118,7 +115,6 @@ proof fn way_meets_issue(
       }
     } else if depth == 0 and step.action is :if_failed(_) {
       next_depth = if leads_to(of, at + 1, 0, piece, steel, issue) { 0 } else { 1 }
-      prove way[1..] == way_to(of, at + 1, next_depth, piece, steel, issue)
       way_meets_issue(of, bar, at + 1, next_depth, done, piece, issue)
     } else {
       way_meets_issue(of, bar, at + 1, depth_after(step.action, depth), done, piece, issue)
@@ -159,8 +155,6 @@ proof fn no_way_meets_issue(
   if of.steps.get(at) is some(step) {
     if depth == 0 and step.action is :use(used, _) {
       next = done + [step]
-      prove next[..next.size - 1] == done
-      prove not leads_to(of, at, 0, used, steel_after(done, of.saw, bar, used), issue)
       no_way_meets_issue(of, bar, at + 1, 0, outcomes, next, issue)
     } else if depth == 0 and step.action is :if_failed(_) and outcomes.size > 0 {
       no_way_meets_issue(of, bar, at + 1, 0, outcomes[1..], done, issue)

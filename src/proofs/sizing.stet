@@ -37,7 +37,6 @@ proof fn left_follows_rules(steps: [Step], saw: Length, bar: Mm, count: Int) {
     earlier = steps[..steps.size - 1]
     left_follows_rules(earlier, saw, bar, count)
     meets_last(steps, saw, bar, :shortage)
-    meets_last(steps, saw, bar, :destroyed)
   }
 }
 
@@ -50,14 +49,6 @@ proof fn meets_last(steps: [Step], saw: Mm, bar: Mm, kind: Kind) {
   claim bar_meets(steps, saw, bar, kind)
     == (bar_meets(earlier, saw, bar, kind)
       or rules.raises(last, rules.steel_after(earlier, saw, bar, plan.bar), issue))
-
-  prove every other: Issue {
-    if rules.meets(earlier, saw, bar, other) { rules.meets(steps, saw, bar, other) }
-  }
-
-  prove if rules.raises(last, rules.steel_after(earlier, saw, bar, plan.bar), issue) {
-    rules.meets(steps, saw, bar, issue)
-  }
 }
 
 proof fn stays_enough(of: Plan, bar: Mm, at: Int, depth: Int, outcomes: [Outcome], done: [Step]) {
@@ -68,7 +59,6 @@ proof fn stays_enough(of: Plan, bar: Mm, at: Int, depth: Int, outcomes: [Outcome
   if of.steps.get(at) is some(step) {
     if depth == 0 and step.action is :use(_, _) {
       next = done + [step]
-      prove next[..next.size - 1] == done
       stays_enough(of, bar, at + 1, 0, outcomes, next)
     } else if depth == 0 and step.action is :if_failed(_) and outcomes.size > 0 {
       stays_enough(of, bar, at + 1, 0, outcomes[1..], done)
@@ -128,17 +118,10 @@ proof fn takes_outcome(of: Plan, bar: Mm, branch: Branch, at: Int, outcome: Outc
     prove every rest: Results {
       not runs_short(of, bar, branch.outcomes + [passing] + rest.outcomes)
     } by {
-      goes_on(of, branch, at, passing, rest.outcomes)
       stays_enough(of, bar, at + 1, 1, rest.outcomes, branch.steps)
       never_runs_short(of, bar, branch.outcomes + [passing] + rest.outcomes)
     }
   }
-
-  prove every size in 0..=branch.outcomes.size {
-    (branch.outcomes + [outcome])[..size] == branch.outcomes[..size]
-  }
-
-  prove branch.outcomes[..branch.outcomes.size] == branch.outcomes
 }
 
 proof fn goes_on(of: Plan, branch: Branch, at: Int, outcome: Outcome, rest: [Outcome]) {
