@@ -27,7 +27,8 @@ SPEC.md is a brief, so these were decided here. The laboratory should confirm th
 - A line that no branch reaches, a piece listed twice on one line and a plan with no steps are
   refused. Reading stops at the first such mistake.
 - A step is reported once for each kind of problem that a piece has there, with one branch that
-  shows it. Earlier results that the report doesn't name make no difference to it.
+  shows it. Earlier results that the report doesn't name make no difference to it. One that it
+  names may make none either, as when a piece has run out at a line with several cuts.
 - After a problem, checking goes on. A test still marks or destroys an unsuitable piece. A piece that
   was too short for a cut has run out, and the piece that couldn't be cut isn't checked further on
   that branch, so mending one problem can bring another to light.

@@ -65,6 +65,25 @@ A test has to say all three of these:
 | `stop` | Ends this branch, as when the heat is rejected. |
 
 ## What's proved
+The proofs start from the plan as it was read, and end before the report is put into words.
+src/rules.stet says what a branch is and what each step does, and src/guarantees.stet says what
+can't happen in a plan that passes.
+
+For every plan and every bar:
+- A plan passes if and only if it works on every branch. Once the command has found that a plan
+  doesn't pass, it never exits with 0.
+- A line is reported for a piece and a kind of problem if and only if some branch has that problem.
+  The kinds are not cut, destroyed, too little steel, too long, and in the wrong condition.
+- On every branch of a plan that passes:
+  - No step cuts, treats or tests a destroyed specimen, and no cut makes another in its place.
+  - A piece has the treatments that its parent had at the cut, and then just its own.
+  - Each test gets a piece with a length and a condition that it accepts.
+- With the shortest bar or a longer one, no branch runs short of the bar itself, and the checker
+  never says so. A longer bar can't mend other problems, such as a blank that's cut too short.
+- No plan passes with a shorter bar. The worst branch is a real branch, and any shorter bar runs
+  short on it, unless that branch has the problem of using the bar after destroying it.
+- A test fails on the worst branch only if passing it there would always do with a shorter bar.
+
 For every piece and every length:
 - At a cut, the piece, the remainder and the saw loss add up exactly to the original length. The
   same holds for the whole bar, over all the cuts of the cutting list.
@@ -72,15 +91,26 @@ For every piece and every length:
 - A destructive test leaves its piece spent, and every cut, treatment or test of a spent piece is
   refused and changes nothing.
 - A test accepts a piece if and only if it isn't spent, and has the right length and condition.
-- Whichever tests fail, the shortest bar is long enough for every step that uses the bar itself, and
-  no shorter bar is. A longer bar can't mend other problems, such as a blank that's cut too short.
 
 ## What's only tested
-- Taking each piece through all the branches, and choosing the worst branch. On thousands of random
-  plans, a plain model that follows every branch finds the same problems on the branches that are
-  named, and agrees on the shortest bar and the cutting list.
-- Reading plans, refusing lengths whose sum overflows, and the words and figures that are printed.
-- Speed. A plan with 10,000 retests in a row takes under a second. Deep nesting is slower: 2,000
-  retests, each inside the last, take about 5 seconds.
+- The details of a problem: the branch that's named, the lengths, histories and earlier lines that
+  it quotes, which of a line's cuts it's about, and that it's listed just once. On thousands of
+  random plans, a plain model that follows every branch has the same problem on all the branches
+  that fit the report.
+- That the cutting list has the worst branch's cuts. It's compared with the same model.
+- Reading plans and the command line, refusing lengths whose sum overflows, the words and figures
+  that are printed, and which exit code each outcome gets.
+- That the program doesn't panic or hang. The proofs are about the runs that finish.
+- Speed, which was measured by hand. The tests run such plans at these sizes or smaller, untimed.
 
-Before a cutting list is printed, its branch is carried out again, which checks each step at run time.
+| Plan | Time |
+|-|-|
+| 10,000 retests in a row that only cut and test | under a second |
+| 1,000 in a row that each also treat the bar, with two treatments in turn | under a second |
+| 10,000 of those | 20 to 30 seconds |
+| 2,000 retests, each inside the last | 5 to 8 seconds |
+
+## What's checked at run time
+- The checker panics if the steps that were read include one that no branch reaches, or an `else` or
+  `end` that's out of place. The reader refuses such plans first.
+- Before a cutting list is printed, its branch is carried out again, which checks each step.

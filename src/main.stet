@@ -60,7 +60,7 @@ fn give_up(exit: Exit, message: Str) -> u8 {
 }
 
 fn main() -> u8 {
-  // A plan that has problems, or that can't be read, never exits with 0.
+  // Once a review has found problems, or has failed, the command never exits with 0.
   claim every review(_, _) returned reviewed { result != 0 or reviewed.0 is :works }
   claim if review failed _ { result == 2 }
 
