@@ -51,3 +51,11 @@ test "each mistake in a step is named, with its line" {
 
 expect parse("") fails Invalid { line: 1, message: "the plan needs a 'saw' line" }
 expect parse("saw 3 mm\nstop") fails Invalid { line: 2, message: "the plan needs a 'bar' line" }
+
+test "specimens that are numbered with a '#' aren't taken for a comment" {
+  names = each("t#1, t#2, t#3", "specimen #1, specimen #2")
+  expect parse(sample("cut 100 mm from b as {names}; run pull on {names}")) fails Invalid {
+    line: 101,
+    ..,
+  }
+}
