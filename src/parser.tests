@@ -59,3 +59,22 @@ test "specimens that are numbered with a '#' aren't taken for a comment" {
     ..,
   }
 }
+
+test "however a line labels its pieces, each is cut or the line is refused" {
+  mark = Char(u8(each(33..127)))
+  if mark == ',' { return }  // This is what separates the pieces.
+
+  label = each("{mark}1", " {mark}1", "{mark}a", "{mark}ä", "{mark}", "-{mark}{mark}1")
+  parsed = parse(sample("cut 100 mm from b as x{label}, y{label}, z{label}")) catch e {
+    expect e.line == 101
+    return
+  }
+
+  expect parsed.names == ["b", "x{label}", "y{label}", "z{label}"] and parsed.steps.size == 3
+}
+
+test "a comment on every line changes nothing" {
+  text = sample("cut 100 mm from b as x, y; run pull on x; if failed; stop; else; end")
+  comment = each("#", "# note", " #note", "\t# 2 spares", " ## note", " # like t#1 and #2")
+  expect parse(text.lines().map(line => "{line}{comment}\n").join("")).steps == parse(text).steps
+}
