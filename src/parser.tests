@@ -54,10 +54,8 @@ expect parse("saw 3 mm\nstop") fails Invalid { line: 2, message: "the plan needs
 
 test "specimens that are numbered with a '#' aren't taken for a comment" {
   names = each("t#1, t#2, t#3", "specimen #1, specimen #2")
-  expect parse(sample("cut 100 mm from b as {names}; run pull on {names}")) fails Invalid {
-    line: 101,
-    ..,
-  }
+  text = sample("cut 100 mm from b as {names}; run pull on {names}")
+  expect parse(text) fails Invalid { line: 101, .. }
 }
 
 test "however a line labels its pieces, each is cut or the line is refused" {
@@ -65,7 +63,7 @@ test "however a line labels its pieces, each is cut or the line is refused" {
   if mark == ',' { return }  // This is what separates the pieces.
 
   label = each("{mark}1", " {mark}1", "{mark}a", "{mark}ä", "{mark}", "-{mark}{mark}1")
-  parsed = parse(sample("cut 100 mm from b as x{label}, y{label}, z{label}")) catch e {
+  parsed = parse(sample("") + "cut 100 mm from b as x{label}, y{label}, z{label}") catch e {
     expect e.line == 101
     return
   }

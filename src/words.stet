@@ -8,7 +8,22 @@ pub data Mistake { message: Text }
 pub fn mistake(message: Str) -> Mistake { Mistake { message } }
 
 // Returns the words that come before any comment.
-pub fn of_line(line: Str) -> List<Str> { line.cut('#').0.words().list() }
+pub fn of_line(line: Str) -> List<Str> {
+  (before, after) = line.cut('#')
+  if after is some(comment) and may_be_label(before, comment) {
+    fail mistake("a name can't have a '#' in it: to start a comment, put a space after the '#'")
+  }
+
+  before.words().list()
+}
+
+// Whether the '#' between these may label a specimen, as in `t#a` or `bar #2`. To take that for a
+// comment would drop the rest of a list without a word.
+fn may_be_label(before: Str, after: Str) -> Bool {
+  next = after.get(0) else return false
+  if before.is_blank() or next.is_space() { return false }
+  next.is_digit() or not before[before.size - 1].is_space()
+}
 
 // A name starts with a letter, so that a misplaced length can't be taken for one.
 pub fn name(word: Str) -> Text {
@@ -41,6 +56,7 @@ pub fn positive_length(word: Str) -> PositiveLength {
 }
 
 expect of_line("  cut\t5 mm# five") == ["cut", "5", "mm"]
+expect of_line("  #1 is the first") == []
 expect names(["a,b", ",", "Stück-1.2"]) == ["a", "b", "Stück-1.2"]
 expect names(["a", "b"]) fails Mistake { .. }
 expect names(["a,"]) fails Mistake { .. }
