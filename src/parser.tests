@@ -76,3 +76,8 @@ test "a comment on every line changes nothing" {
   comment = each("#", "# note", " #note", "\t# 2 spares", " ## note", " # like t#1 and #2")
   expect parse(text.lines().map(line => "{line}{comment}\n").join("")).steps == parse(text).steps
 }
+
+test "a comment that ends in a lone CR doesn't hide the next step" {
+  text = sample("cut 100 mm from b as x; run pull on x  # first\rrun pull on x")
+  expect parse(text) fails Invalid { line: 102, .. }
+}
