@@ -81,3 +81,15 @@ test "a comment that ends in a lone CR doesn't hide the next step" {
   text = sample("cut 100 mm from b as x; run pull on x  # first\rrun pull on x")
   expect parse(text) fails Invalid { line: 102, .. }
 }
+
+test "after any of Unicode's line endings, the next step is read or the plan is refused" {
+  ending =
+    each("\n", "\r\n", "\r\r\n", "\n\r", "\r", "\u{b}", "\u{c}", "\u{85}", "\u{2028}", "\u{2029}")
+  line = each("", "#", "# note", "run scan on b", "run scan on b  # note")
+  parsed = parse(sample("run scan on b; {line}{ending}apply aged to b")) catch e {
+    expect e.line == 102 and not ending.has('\n')
+    return
+  }
+
+  expect parsed.steps.last()?.action == :use(0, :treat("aged"))
+}
