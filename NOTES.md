@@ -26,6 +26,7 @@ SPEC.md is a brief, so these were decided here. The laboratory should confirm th
   different branches.
 - A comment that follows other words can't start inside a word or with a digit straight after the
   `#`. That's refused, since `t#1` or `specimen #1` may be meant as a name.
+- Lines end with LF or CR LF. Any other line break inside one is refused, even in a comment.
 - A line that no branch reaches, a piece listed twice on one line and a plan with no steps are
   refused. Reading stops at the first such mistake.
 - A step is reported once for each kind of problem that a piece has there, with one branch that

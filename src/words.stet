@@ -9,12 +9,21 @@ pub fn mistake(message: Str) -> Mistake { Mistake { message } }
 
 // Returns the words that come before any comment.
 pub fn of_line(line: Str) -> List<Str> {
+  if unicode.trim(line).chars.any(is_line_break) {
+    fail mistake("there is another kind of line break in this line: end each line with LF or CR LF")
+  }
+
   (before, after) = line.cut('#')
   if after is some(comment) and may_be_label(before, comment) {
     fail mistake("a name can't have a '#' in it: to start a comment, put a space after the '#'")
   }
 
   before.words().list()
+}
+
+// An editor may start a new line at these, so a comment that ran past one could hide a step.
+fn is_line_break(c: Char) -> Bool {
+  c is '\r' | '\u{b}' | '\u{c}' | '\u{85}' | '\u{2028}' | '\u{2029}'
 }
 
 // Whether the '#' between these may label a specimen, as in `t#a` or `bar #2`. To take that for a
