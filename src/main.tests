@@ -83,6 +83,23 @@ test "each kind of problem has its own words" with scenarios {
   })
 }
 
+test "a retest from a destroyed bar doesn't call for a longer one" with scenarios {
+  text = sample("run pull on b; if failed; cut 150 mm from b as x; end")
+  expected = """
+    line 103: can't cut x from b: it was destroyed by pull at line 101
+      when pull fails at line 101
+
+    The plan has 1 problem.
+    Shortest bar: 100 mm.
+    Worst branch: every test passes.
+
+    """
+  with_tool(() => {
+    expect run_command("-", input: text) == CommandResult { exit_code: 1, stdout: expected }
+    expect not run_command("- --bar 100", input: text).stdout.contains("too short")
+  })
+}
+
 fn refusal(message: Str) -> CommandResult {
   CommandResult { exit_code: 2, stderr: "steelplan: {message}\n" }
 }
