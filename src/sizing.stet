@@ -128,13 +128,9 @@ pub fn Branch.failures(self) -> List<Outcome> { @outcomes.filter(outcome => outc
 pub fn worst_branch(of: Plan) -> Branch fails TooLong {
   claim if succeeds { result.steps == steps_taken(of, result.outcomes) }
 
-  // Any shorter bar runs out on it, unless the plan goes on using the bar after destroying it.
+  // Any shorter bar runs out on it.
   claim if succeeds and shortest_bar(of) returns shortest {
-    every bar: PositiveLength {
-      bar >= shortest
-        or runs_short(of, bar, result.outcomes)
-        or bar_meets(result.steps, of.saw, bar, :destroyed)
-    }
+    every bar: PositiveLength { bar >= shortest or runs_short(of, bar, result.outcomes) }
   }
 
   // A test fails on it only if every branch that passes there instead would do with a shorter bar.

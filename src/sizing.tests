@@ -71,11 +71,8 @@ test "in the model, the shortest bar never runs out, and a hair less does" (seed
   var rng = random.new(seed)
   sketch = model.random_sketch(edit rng)
   bar = shortest_bar(parser.parse(sketch.text()))
-  troubles = troubles_of_bar(sketch, bar)
-  expect not troubles.has(:shortage)
-
-  // A plan that goes on with a destroyed bar fails for that reason, at any length.
-  if not troubles.has(:destroyed) { expect troubles_of_bar(sketch, bar - 0.001).has(:shortage) }
+  expect not troubles_of_bar(sketch, bar).has(:shortage)
+  expect troubles_of_bar(sketch, bar - 0.001).has(:shortage)
 }
 
 // Compares a random plan's worst branch with the model's, and returns the tests that fail on it.
@@ -87,9 +84,6 @@ fn compare_worst_branch(seed: u64) -> List<Int> {
   of_bar = branches.map(branch => {
     branch.findings.filter(((use, _)) => use.piece == 0).map(((_, it)) => cases.kind_of(it))
   })
-
-  // The model takes no more steel from a destroyed bar, so it can't tell which branch needs most.
-  if of_bar.any(kinds => kinds.has(:destroyed)) { return [] }
 
   var short = List<List<Int>>()
   for index, kinds in of_bar {
