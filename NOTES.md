@@ -37,7 +37,7 @@ SPEC.md is a brief, so these were decided here. The laboratory should confirm th
   that branch, so mending one problem can bring another to light.
 - Treating the remainder of the bar needs some of it to be left, if only 0.001 mm.
 - The shortest bar counts only the least that each step needs. If a test of the bar itself finds it
-  too long, that's reported as a problem.
+  too long, that's reported as a problem. Steps after a test that destroys the bar add nothing to it.
 - If several branches need all of the shortest bar, the worst is the one that passes at the first
   test where they differ. So a test isn't named if passing it can need just as long a bar.
 - The cutting list is for the bar that was checked, and gives each piece's condition at its cut.

@@ -81,7 +81,7 @@ For every plan and every bar:
 - With the shortest bar or a longer one, no branch runs short of the bar itself, and the checker
   never says so. A longer bar can't mend other problems, such as a blank that's cut too short.
 - No plan passes with a shorter bar. The worst branch is a real branch, and any shorter bar runs
-  short on it, unless that branch has the problem of using the bar after destroying it.
+  short on it.
 - A test fails on the worst branch only if passing it there would always do with a shorter bar.
 
 For every piece and every length:

@@ -1,5 +1,6 @@
 // Works out the shortest bar that covers every branch, in one pass from the last step to the first.
 // Only steps that use the bar itself count, since a longer bar doesn't make a cut piece longer.
+// Nor does it help once a test has destroyed the bar, so the steps after that don't count.
 part proofs/sizing
 
 import ./cases { Kind }
@@ -24,6 +25,7 @@ spec fn is_enough(of: Plan, at: Int, depth: Int, left: Mm) -> Bool {
     :use(piece, work) if piece == plan.bar => match work {
       :cut(_, length) => left >= length and is_enough(of, at + 1, 0, max(left - length - of.saw, 0))
       :treat(_) => left > 0 and is_enough(of, at + 1, 0, left)
+      :run(method) if method.effect is :destroys => left >= method.shortest
       :run(method) => left >= method.shortest and is_enough(of, at + 1, 0, left)
     }
     :use(_, _) | :end => is_enough(of, at + 1, 0, left)
@@ -115,6 +117,7 @@ fn need_before(work: Work, saw: Length, after: Length) -> Length? {
     :cut(_, length) if after == 0 => length
     :cut(_, length) => try (try Mm(length).checked_add(saw)).checked_add(after)
     :treat(_) => max(after, hair)
+    :run(method) if method.effect is :destroys => method.shortest
     :run(method) => max(after, method.shortest)
   }
 }
@@ -149,7 +152,11 @@ pub fn worst_branch(of: Plan) -> Branch fails TooLong {
 
     // A test only fails where passing would get through with that bar.
     invariant are_failures_needed(of, bar, branch.outcomes)
-    invariant if bar < 0 { left is none } else { left == left_by(branch.steps, of.saw, bar) }
+    invariant match left {
+      some(now) => bar >= 0 and left_by(branch.steps, of.saw, bar) == :remaining(now)
+      none => bar < 0 or left_by(branch.steps, of.saw, bar) is :ran_short
+    }
+
     invariant if left is some(now) { not is_enough(of, at, depth, now) }
 
     match step.action {

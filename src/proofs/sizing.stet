@@ -1,18 +1,23 @@
 // Ties the sizing's account of the bar's length to the rules that the checker follows.
 part of sizing
 
-// What remains of the bar after these steps, or none if it wasn't enough for one of them.
-spec fn left_by(steps: [Step], saw: Mm, bar: Mm) -> Mm? {
-  last = steps.last() else return bar
-  left = left_by(steps[..steps.size - 1], saw, bar) else return none
+spec type Left = remaining(Mm) | destroyed | ran_short
+
+// What remains of the bar after these steps.
+spec fn left_by(steps: [Step], saw: Mm, bar: Mm) -> Left {
+  last = steps.last() else return :remaining(bar)
+  before = left_by(steps[..steps.size - 1], saw, bar)
+  :remaining(left) = before else return before
   match last.action {
     :use(piece, work) if piece == plan.bar => match work {
-      :cut(_, length) if left >= length => max(left - length - saw, 0)
-      :treat(_) if left > 0 => left
-      :run(method) if left >= method.shortest => left
-      else => none
+      :cut(_, length) if left >= length => :remaining(max(left - length - saw, 0))
+      :treat(_) if left > 0 => before
+      :run(method) if left >= method.shortest => {
+        if method.effect is :destroys { :destroyed } else { before }
+      }
+      else => :ran_short
     }
-    else => left
+    else => before
   }
 }
 
@@ -21,16 +26,20 @@ proof fn left_follows_rules(steps: [Step], saw: Length, bar: Mm, count: Int) {
 
   require plan.are_pieces_apart(steps, count), bar >= 0
 
-  claim if left_by(steps, saw, bar) is some(left) {
+  claim if left_by(steps, saw, bar) is :remaining(left) {
     not bar_meets(steps, saw, bar, :shortage) and left >= 0 and match steel {
       :usable(length, _) => length == left and (length > 0 or bar == 0)
       :out_of_steel => left == 0
-      else => steel is :destroyed
+      else => false
     }
   }
 
-  claim if left_by(steps, saw, bar) is none and bar > 0 {
-    bar_meets(steps, saw, bar, :shortage) or bar_meets(steps, saw, bar, :destroyed)
+  claim if left_by(steps, saw, bar) is :destroyed {
+    not bar_meets(steps, saw, bar, :shortage) and steel is :destroyed
+  }
+
+  claim if left_by(steps, saw, bar) is :ran_short and bar > 0 {
+    bar_meets(steps, saw, bar, :shortage)
   }
 
   if steps.last() is some(last) {
@@ -52,9 +61,10 @@ proof fn meets_last(steps: [Step], saw: Mm, bar: Mm, kind: Kind) {
 }
 
 proof fn stays_enough(of: Plan, bar: Mm, at: Int, depth: Int, outcomes: [Outcome], done: [Step]) {
-  require left_by(done, of.saw, bar) is some(left) and is_enough(of, at, depth, left)
+  require left_by(done, of.saw, bar) is :destroyed
+    or (left_by(done, of.saw, bar) is :remaining(left) and is_enough(of, at, depth, left))
   decreases max(of.steps.size - at, 0)
-  claim left_by(follow(of, at, depth, outcomes, done), of.saw, bar) is not none
+  claim left_by(follow(of, at, depth, outcomes, done), of.saw, bar) is not :ran_short
 
   if of.steps.get(at) is some(step) {
     if depth == 0 and step.action is :use(_, _) {
@@ -70,7 +80,7 @@ proof fn stays_enough(of: Plan, bar: Mm, at: Int, depth: Int, outcomes: [Outcome
 }
 
 proof fn never_runs_short(of: Plan, bar: Mm, outcomes: [Outcome]) {
-  require bar >= 0, left_by(steps_taken(of, outcomes), of.saw, bar) is not none
+  require bar >= 0, left_by(steps_taken(of, outcomes), of.saw, bar) is not :ran_short
   claim not runs_short(of, bar, outcomes)
 
   apart.on_every_branch(of, outcomes)
@@ -96,7 +106,9 @@ proof fn takes_outcome(of: Plan, bar: Mm, branch: Branch, at: Int, outcome: Outc
   require 0 <= at < of.steps.size,
     of.steps[at].action is :if_failed(line) and line == outcome.test_line
   require if outcome.failed {
-    bar >= 0 and left_by(branch.steps, of.saw, bar) is some(left) and is_enough(of, at + 1, 1, left)
+    bar >= 0
+      and left_by(branch.steps, of.saw, bar) is :remaining(left)
+      and is_enough(of, at + 1, 1, left)
   }
 
   claim every rest: Results {
@@ -139,19 +151,15 @@ proof fn goes_on(of: Plan, branch: Branch, at: Int, outcome: Outcome, rest: [Out
 proof fn no_less_will_do(of: Plan, limit: Mm, outcomes: [Outcome]) {
   spec steps = steps_taken(of, outcomes)
 
-  require limit < 0 or left_by(steps, of.saw, limit) is none
+  require limit < 0 or left_by(steps, of.saw, limit) is :ran_short
 
   claim every bar: PositiveLength {
-    if bar <= limit {
-      runs_short(of, bar, outcomes) or bar_meets(steps, of.saw, bar, :destroyed)
-    }
+    if bar <= limit { runs_short(of, bar, outcomes) }
   }
 
   apart.on_every_branch(of, outcomes)
   prove every bar: PositiveLength {
-    if bar <= limit {
-      runs_short(of, bar, outcomes) or bar_meets(steps, of.saw, bar, :destroyed)
-    }
+    if bar <= limit { runs_short(of, bar, outcomes) }
   } by {
     more_is_enough(steps, of.saw, bar, limit)
     left_follows_rules(steps, of.saw, bar, of.names.size)
@@ -160,7 +168,9 @@ proof fn no_less_will_do(of: Plan, limit: Mm, outcomes: [Outcome]) {
 
 proof fn more_is_enough(steps: [Step], saw: Mm, bar: Mm, longer: Mm) {
   require bar <= longer
-  claim if left_by(steps, saw, bar) is some(left) {
-    left_by(steps, saw, longer) is some(more) and more >= left
+  claim if left_by(steps, saw, bar) is :remaining(left) {
+    left_by(steps, saw, longer) is :remaining(more) and more >= left
   }
+
+  claim if left_by(steps, saw, bar) is :destroyed { left_by(steps, saw, longer) is :destroyed }
 }
