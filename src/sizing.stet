@@ -3,7 +3,6 @@
 // Nor does it help once a test has destroyed the bar, so the steps after that don't count.
 part proofs/sizing
 
-import ./cases { Kind }
 import ./length { Length, Mm, PositiveLength }
 import ./plan { Outcome, Plan, Step, Work, depth_after }
 import ./proofs/apart
@@ -40,15 +39,15 @@ spec fn is_need(of: Plan, at: Int, depth: Int, need: Mm) -> Bool {
   every left: Length { is_enough(of, at, depth, left) == (left >= need) }
 }
 
-// Whether some step has this kind of trouble with the bar itself.
-pub spec fn bar_meets(steps: [Step], saw: Mm, bar: Mm, kind: Kind) -> Bool {
+// Whether some step finds too little of the bar itself.
+spec fn has_shortage(steps: [Step], saw: Mm, bar: Mm) -> Bool {
   any issue: Issue {
-    issue.piece == plan.bar and issue.kind == kind and rules.meets(steps, saw, bar, issue)
+    issue.piece == plan.bar and issue.kind is :shortage and rules.meets(steps, saw, bar, issue)
   }
 }
 
 pub spec fn runs_short(of: Plan, bar: Mm, outcomes: [Outcome]) -> Bool {
-  bar_meets(steps_taken(of, outcomes), of.saw, bar, :shortage)
+  has_shortage(steps_taken(of, outcomes), of.saw, bar)
 }
 
 pub fn shortest_bar(of: Plan) -> Length fails TooLong {

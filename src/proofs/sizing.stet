@@ -27,7 +27,7 @@ proof fn left_follows_rules(steps: [Step], saw: Length, bar: Mm, count: Int) {
   require plan.are_pieces_apart(steps, count), bar >= 0
 
   claim if left_by(steps, saw, bar) is :remaining(left) {
-    not bar_meets(steps, saw, bar, :shortage) and left >= 0 and match steel {
+    not has_shortage(steps, saw, bar) and left >= 0 and match steel {
       :usable(length, _) => length == left and (length > 0 or bar == 0)
       :out_of_steel => left == 0
       else => false
@@ -35,28 +35,26 @@ proof fn left_follows_rules(steps: [Step], saw: Length, bar: Mm, count: Int) {
   }
 
   claim if left_by(steps, saw, bar) is :destroyed {
-    not bar_meets(steps, saw, bar, :shortage) and steel is :destroyed
+    not has_shortage(steps, saw, bar) and steel is :destroyed
   }
 
-  claim if left_by(steps, saw, bar) is :ran_short and bar > 0 {
-    bar_meets(steps, saw, bar, :shortage)
-  }
+  claim if left_by(steps, saw, bar) is :ran_short and bar > 0 { has_shortage(steps, saw, bar) }
 
   if steps.last() is some(last) {
     earlier = steps[..steps.size - 1]
     left_follows_rules(earlier, saw, bar, count)
-    meets_last(steps, saw, bar, :shortage)
+    meets_last(steps, saw, bar)
   }
 }
 
-proof fn meets_last(steps: [Step], saw: Mm, bar: Mm, kind: Kind) {
+proof fn meets_last(steps: [Step], saw: Mm, bar: Mm) {
   require steps.size > 0
 
   spec earlier = steps[..steps.size - 1]
   spec last = steps[steps.size - 1]
-  spec issue = Issue { line: last.line, piece: plan.bar, kind }
-  claim bar_meets(steps, saw, bar, kind)
-    == (bar_meets(earlier, saw, bar, kind)
+  spec issue = Issue { line: last.line, piece: plan.bar, kind: :shortage }
+  claim has_shortage(steps, saw, bar)
+    == (has_shortage(earlier, saw, bar)
       or rules.raises(last, rules.steel_after(earlier, saw, bar, plan.bar), issue))
 }
 
