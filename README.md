@@ -70,8 +70,8 @@ src/rules.stet says what a branch is and what each step does, and src/guarantees
 can't happen in a plan that passes.
 
 For every plan and every bar:
-- A plan passes if and only if it works on every branch. Once the command has found that a plan
-  doesn't pass, it never exits with 0.
+- A plan passes if and only if it works on every branch. When it's asked to check a plan, the command
+  exits with 0 only if it has checked it, and it passed.
 - A line is reported for a piece and a kind of problem if and only if some branch has that problem.
   The kinds are not cut, destroyed, too little steel, too long, and in the wrong condition.
 - On every branch of a plan that passes:

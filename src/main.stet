@@ -64,6 +64,11 @@ fn main() -> u8 {
   claim every review(_, _) returned reviewed { result != 0 or reviewed.0 is :works }
   claim if review failed _ { result == 2 }
 
+  // Nor does it exit with 0 without a review, once it has been given a plan to check.
+  claim if result == 0 {
+    after cli.read(_, _, _, _, _) returned _ { review returned _ }
+  }
+
   options = cli.read<Options>("steelplan") catch e { return cli.report(e) }
   bytes = io.reader_or_stdin(options.plan.path()).read_all() catch e {
     return give_up(:bad_input, "{e}")
