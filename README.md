@@ -24,10 +24,11 @@ The last of those prints:
 
 Give `-` to read the plan from standard input. The exit code is 0 if the plan works on every branch,
 1 if it has problems, 2 if it or the command line can't be read, and 3 if the output was lost.
+A closed pipe ends it with 141, as usual.
 
 ## Writing a plan
-Declarations come first, and then steps, one to a line. `#` starts a comment, and indentation is up
-to you. Lengths are in millimetres, with up to three decimals.
+Declarations come first, and then steps, one to a line. `# ` starts a comment, so a name can't have
+a `#` in it. Indentation is up to you. Lengths are in millimetres, with up to three decimals.
 
     saw 3 mm                        # what each cut loses
     bar sample 400 mm               # leave out the length to check the shortest bar
@@ -73,7 +74,8 @@ For every plan and every bar:
 - A plan passes if and only if it works on every branch. When it's asked to check a plan, the command
   exits with 0 only if it has checked it, and it passed.
 - A line is reported for a piece and a kind of problem if and only if some branch has that problem.
-  The kinds are not cut, destroyed, too little steel, too long, and in the wrong condition.
+  The kinds are not cut, destroyed, too little steel, too long, and in the wrong condition. If a cut
+  can't be made, that's the problem, and its piece's later steps aren't checked on that branch.
 - On every branch of a plan that passes:
   - No step cuts, treats or tests a destroyed specimen, and no cut makes another in its place.
   - A piece has the treatments that its parent had at the cut, and then just its own.
@@ -96,7 +98,7 @@ For every piece and every length:
 - The details of a problem: the branch that's named, the lengths, histories and earlier lines that
   it quotes, which of a line's cuts it's about, and that it's listed just once. On thousands of
   random plans, a plain model that follows every branch has the same problem on all the branches
-  that fit the report.
+  that fit the report and reach its line.
 - That the cutting list has the worst branch's cuts. It's compared with the same model.
 - Reading plans and the command line, refusing lengths whose sum overflows, the words and figures
   that are printed, and which exit code each outcome gets.
@@ -108,7 +110,8 @@ For every piece and every length:
 | 10,000 retests in a row that only cut and test | under a second |
 | 1,000 in a row that each also treat the bar, with two treatments in turn | under a second |
 | 10,000 of those | 20 to 30 seconds |
-| 2,000 retests, each inside the last | 5 to 8 seconds |
+| 2,000 retests, each inside the last | 5 to 10 seconds |
+| 2,000 in a row, with half the bar that they need | under a second, but the report is 87 MB |
 
 ## What's checked at run time
 - The checker panics if the steps that were read include one that no branch reaches, or an `else` or
