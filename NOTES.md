@@ -18,6 +18,8 @@ SPEC.md is a brief, so these were decided here. The laboratory should confirm th
   the remainder gets a shortest bar that leaves 0.001 mm. A furnace may need a real minimum.
 - **Should a piece that couldn't be cut still be checked?** Here it isn't, so a short bar hides that
   piece's reuse until the bar is longer. Checking it would report on steel that doesn't exist.
+- **May a comment follow a step?** Here it may, so `as bar #A, bar #B` or `as bar # 1, bar # 2` cuts
+  one piece, named `bar`. Keeping comments on lines of their own would rule that mistake out.
 
 ## Rules that must always hold
 1. At every cut, the piece, the remainder and the saw loss add up exactly to the original length.
