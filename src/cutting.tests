@@ -14,7 +14,7 @@ test "the worst branch of a plan that works is the model's, and needs all of the
     if not checker.check(parsed, bar_length).is_empty() { continue }
     compared += 1
 
-    worst = sizing.worst_branch(parsed)
+    worst = sizing.worst_branch(parsed, sizing.whole_bar)
     failing = worst.failures().map(outcome => outcome.test_line)
     expected = sketch.follow(failing, bar_length)
     expect worst.steps.map(step => step.line) == expected.reached.map(use => use.line)

@@ -87,11 +87,27 @@ pub proof fn tests_get_suitable_pieces(of: Plan, bar: Mm, outcomes: [Outcome], a
   has_no_trouble(of, bar, outcomes, at)
 }
 
+// The bar runs short in the sizing's claims just when a step has that issue with it.
+pub proof fn running_short_is_an_issue(of: Plan, bar: Mm, outcomes: [Outcome]) {
+  claim sizing.runs_short(of, sizing.whole_bar, bar, outcomes)
+    == has_shortage(steps_taken(of, outcomes), of.saw, bar)
+
+  apart.on_every_branch(of, outcomes)
+  bar_runs_out(steps_taken(of, outcomes), of.saw, bar, of.names.size)
+}
+
+// Whether some step finds too little of the bar itself.
+spec fn has_shortage(steps: [Step], saw: Mm, bar: Mm) -> Bool {
+  any issue: Issue {
+    issue.piece == plan.bar and issue.kind is :shortage and meets(steps, saw, bar, issue)
+  }
+}
+
 // The checker never finds the bar itself too short if it's as long as the shortest bar, and never
 // passes the plan if it isn't.
 pub proof fn checker_agrees_with_sizing(of: Plan, bar: PositiveLength) {
   claim if sizing.shortest_bar(of) returns shortest
-      and sizing.worst_branch(of) returns _
+      and sizing.worst_branch(of, sizing.whole_bar) returns _
       and checker.check(of, bar) returns problems {
     if bar >= shortest {
       every problem in problems {
@@ -103,9 +119,15 @@ pub proof fn checker_agrees_with_sizing(of: Plan, bar: PositiveLength) {
   }
 
   if sizing.shortest_bar(of) returns shortest
-      and sizing.worst_branch(of) returns worst
+      and sizing.worst_branch(of, sizing.whole_bar) returns worst
       and checker.check(of, bar) returns problems {
     if bar >= shortest {
+      prove every results: Results {
+        not has_shortage(steps_taken(of, results.outcomes), of.saw, bar)
+      } by {
+        running_short_is_an_issue(of, bar, results.outcomes)
+      }
+
       prove every problem in problems {
         problem.piece != plan.bar or kind_of(problem.trouble) is not :shortage
       } by {
@@ -116,6 +138,7 @@ pub proof fn checker_agrees_with_sizing(of: Plan, bar: PositiveLength) {
         })
       }
     } else {
+      running_short_is_an_issue(of, bar, worst.outcomes)
       prove every issue: Issue {
         if meets(
           steps_taken(of, Results { outcomes: worst.outcomes }.outcomes),

@@ -39,7 +39,7 @@ fn review(text: Str, bar: PositiveLength?) -> (Exit, Text) {
   given = bar else plan.bar_length
   bar_length = given else shortest
   problems = checker.check(plan, bar_length)
-  worst = sizing.worst_branch(plan)
+  worst = sizing.worst_branch(plan, sizing.whole_bar)
 
   reporter = Reporter.new(plan)
   summary = report.summary(problems.size, shortest, given) + reporter.worst_branch(worst.failures())

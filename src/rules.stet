@@ -116,3 +116,24 @@ pub spec fn is_on_a_branch(of: Plan, bar: Mm, issue: Issue) -> Bool {
 pub spec fn works_on_every_branch(of: Plan, bar: Mm) -> Bool {
   every issue: Issue { not is_on_a_branch(of, bar, issue) }
 }
+
+// What these steps leave of one piece, if it came to them with this length.
+pub spec fn steel_from(steps: [Step], saw: Mm, piece: Int, length: Mm) -> Steel {
+  last = steps.last() else return :usable(length, [])
+  before = steel_from(steps[..steps.size - 1], saw, piece, length)
+  if last.action is :use(used, work) and used == piece {
+    remains(before, work, saw)
+  } else {
+    before
+  }
+}
+
+// Whether one of these steps finds too little of that piece.
+pub spec fn runs_out(steps: [Step], saw: Mm, piece: Int, length: Mm) -> Bool {
+  last = steps.last() else return false
+  earlier = steps[..steps.size - 1]
+  runs_out(earlier, saw, piece, length)
+    or (last.action is :use(used, work)
+      and used == piece
+      and has_trouble(steel_from(earlier, saw, piece, length), work, :shortage))
+}

@@ -35,7 +35,7 @@ test "a branch that stops doesn't need the steel for later steps" {
 }
 
 fn worst_failures(text: Str) -> List<Int> {
-  worst_branch(parser.parse(text)).failures().map(outcome => outcome.test_line)
+  worst_branch(parser.parse(text), whole_bar).failures().map(outcome => outcome.test_line)
 }
 
 test "a test passes on the worst branch unless failing needs a longer bar" {
@@ -54,6 +54,19 @@ test "of two failures that each need the whole bar, the later is named" {
       "run scan on b; if failed; cut 50 mm from b as x; stop; end; run scan on b; if failed; cut 50 mm from b as y; end"
     )
   ) == [106]
+}
+
+test "a cut piece is sized over the branches that go on from its cut" {
+  steps = [
+    "run scan on b; if failed; cut 1 mm from b as x; run scan on x",
+    "if failed; cut 50 mm from x as p; end",
+    "else; cut 500 mm from x as q; end",
+    "cut 7 mm from x as r; cut 900 mm from b as s",
+  ]
+  parsed = parser.parse(sample(steps.join(";")))
+  x = Stock { piece: 1, start: 3 }
+  expect least_length(parsed, x) == 60
+  expect worst_branch(parsed, x).outcomes == [Outcome { test_line: 104, failed: true }]
 }
 
 test "lengths that overflow are refused" {

@@ -90,3 +90,25 @@ proof fn keeps_treatments(steps: [Step], saw: Mm, bar: Mm, cut: Int, later: Int,
 
   if later > cut + 1 { keeps_treatments(steps, saw, bar, cut, later - 1, count) }
 }
+
+proof fn bar_runs_out(steps: [Step], saw: Mm, bar: Mm, count: Int) {
+  require are_pieces_apart(steps, count)
+  claim rules.steel_from(steps, saw, plan.bar, bar) == steel_after(steps, saw, bar, plan.bar)
+  claim rules.runs_out(steps, saw, plan.bar, bar) == has_shortage(steps, saw, bar)
+
+  if steps.size > 0 {
+    bar_runs_out(steps[..steps.size - 1], saw, bar, count)
+    meets_last(steps, saw, bar)
+  }
+}
+
+proof fn meets_last(steps: [Step], saw: Mm, bar: Mm) {
+  require steps.size > 0
+
+  spec earlier = steps[..steps.size - 1]
+  spec last = steps[steps.size - 1]
+  spec issue = Issue { line: last.line, piece: plan.bar, kind: :shortage }
+  claim has_shortage(steps, saw, bar)
+    == (has_shortage(earlier, saw, bar)
+      or rules.raises(last, steel_after(earlier, saw, bar, plan.bar), issue))
+}
