@@ -4,6 +4,9 @@ pub type Mm = Decimal(3)
 pub type Length = Mm where it >= 0
 pub type PositiveLength = Mm where it > 0
 
+// The least that two lengths can differ by.
+pub const hair: Mm = 0.001
+
 // Reads plain digits with an optional point. A length that would need rounding is refused.
 pub fn parse(text: Str) -> Length? {
   if not text.bytes.all(byte => byte.is_digit() or byte == '.') { return none }

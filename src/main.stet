@@ -2,6 +2,7 @@
 import cli
 import io
 import system
+import ./blanks
 import ./checker
 import ./cutting
 import ./length { PositiveLength }
@@ -28,13 +29,14 @@ table Exit     | code: u8 {
 fn review(text: Str, bar: PositiveLength?) -> (Exit, Text) {
   // The verdict is about the bar on the command line, or else the plan's, or else the shortest.
   claim if succeeds
-      and parser.parse(text) returns parsed
+      and parser.parse(text) returns written
+      and blanks.sized(written) returns parsed
       and sizing.shortest_bar(parsed) returns least {
     (result.0 is :works)
       == rules.works_on_every_branch(parsed, bar else parsed.bar_length else least)
   }
 
-  plan = parser.parse(text)
+  plan = blanks.sized(parser.parse(text))
   shortest = sizing.shortest_bar(plan)
   given = bar else plan.bar_length
   bar_length = given else shortest

@@ -100,6 +100,15 @@ test "a retest from a destroyed bar doesn't call for a longer one" with scenario
   })
 }
 
+test "a blank keeps its length whatever bar is checked" with scenarios {
+  text = sample("cut enough from b as k; cut 100 mm from k as x, y")
+  with_tool(() => {
+    expect run_command("- --bar 500", input: text).stdout.contains("k      b     203 mm")
+    expect run_command("- --bar 200", input: text).stdout
+      .starts_with("line 101: can't cut k from b: it is 200 mm long, and has to be at least 203 mm")
+  })
+}
+
 fn refusal(message: Str) -> CommandResult {
   CommandResult { exit_code: 2, stderr: "steelplan: {message}\n" }
 }

@@ -1,8 +1,8 @@
 // Turns a plan's text into steps. It refuses what's wrong on its face, such as an unknown name, and
 // leaves what depends on a piece's state to the checker.
 import ./declarations { Declarations }
-import ./length { PositiveLength }
-import ./plan { Action, PieceId, Plan, Step }
+import ./length { PositiveLength, hair }
+import ./plan { Action, Blank, PieceId, Plan, Step }
 import ./words { mistake }
 
 pub data Invalid { line: Int, message: Text }
@@ -11,6 +11,7 @@ type Parser {
   declared: Declarations = Declarations.new(),
   pieces: Map<Text, PieceId> = Map(),
   steps: List<Step> = [],
+  blanks: Map<PieceId, Blank> = Map(),
   open_ifs: List<OpenIf> = [],
   is_reachable: Bool = true,
 }
@@ -42,7 +43,7 @@ fn Parser.finish(self) -> Plan {
   saw = @declared.saw else fail mistake("the plan needs a 'saw' line")
   bar = @declared.bar else fail mistake("the plan needs a 'bar' line")
   if @steps.is_empty() { fail mistake("the plan has no steps") }
-  Plan.new(saw, bar.length, @pieces.keys(), @steps)
+  Plan.new(saw, bar.length, @pieces.keys(), @steps, @blanks)
 }
 
 fn Parser.add_line(edit self, line: [Str], number: Int) {
@@ -67,6 +68,15 @@ fn Parser.add_line(edit self, line: [Str], number: Int) {
       parent = @piece(parent_name)
       for name in words.names(line[6..]) { @add_cut(number, parent, name, length) }
     }
+    ["cut", "enough", "from", parent_name, "as", ..] => {
+      @add_blanks(number, parent_name, line[5..], :enough)
+    }
+    ["cut", "at", "least", size, "mm", "from", parent_name, "as", ..] => {
+      @add_blanks(number, parent_name, line[8..], :at_least(words.positive_length(size)))
+    }
+    ["cut", "enough", ..] => fail mistake("expected 'cut enough from PIECE as NAME, ...'")
+    ["cut", "at", "least", ..] =>
+      fail mistake("expected 'cut at least LENGTH mm from PIECE as NAME, ...'")
     ["cut", ..] => fail mistake("expected 'cut LENGTH mm from PIECE as NAME, ...'")
     ["apply", treatment, "to", ..] => {
       [name] = @declared.treatments_in([treatment]) else fail mistake("expected one treatment")
@@ -123,6 +133,15 @@ fn Parser.add_cut(edit self, line: Int, parent: PieceId, name: Str, length: Posi
   id = @pieces.size
   @pieces[name] = id
   @steps.push(Step { line, action: :use(parent, :cut(id, length)) })
+}
+
+fn Parser.add_blanks(edit self, line: Int, parent_name: Str, list: [Str], blank: Blank) {
+  parent = @piece(parent_name)
+  least = if blank is :at_least(minimum) { minimum } else { PositiveLength(hair) }
+  for name in words.names(list) {
+    @add_cut(line, parent, name, least)
+    @blanks[@piece(name)] = blank
+  }
 }
 
 fn Parser.open_if(edit self, line: Int) {

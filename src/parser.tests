@@ -14,6 +14,17 @@ test "a line has a step for each piece that it lists" {
   ]
 }
 
+test "each name after 'enough' or 'at least' is a blank, and those words can still be names" {
+  parsed = parse(
+    sample(
+      "cut enough from b as enough, at; cut at least 2.5 mm from at as least; cut 1 mm from enough as x"
+    )
+  )
+  expect parsed.names == ["b", "enough", "at", "least", "x"]
+  expect parsed.blanks.keys() == [1, 2, 3]
+  expect parsed.blanks.values() == [:enough, :enough, :at_least(2.5)]
+}
+
 test "a branch has two arms, with or without an else" {
   aged: Action = :use(0, :treat("aged"))
   expect actions("run scan on b; if failed; stop; end")[1..]
@@ -26,6 +37,15 @@ test "each mistake in a step is named, with its line" {
   unreached = "this line is never reached, since every branch has stopped"
   (steps, line, message) = each(
     ("cut 5 in from b as x", 101, "expected 'cut LENGTH mm from PIECE as NAME, ...'"),
+    ("cut enough b as x", 101, "expected 'cut enough from PIECE as NAME, ...'"),
+    (
+      "cut at least 5 from b as x",
+      101,
+      "expected 'cut at least LENGTH mm from PIECE as NAME, ...'",
+    ),
+    ("cut at least 0 mm from b as x", 101, "this length has to be more than 0 mm"),
+    ("cut enough from x as x", 101, "'x' is neither the bar nor a piece that's cut above"),
+    ("cut enough from b as x, x", 101, "there is already a piece named 'x'"),
     ("cut 5 mm from x as x", 101, "'x' is neither the bar nor a piece that's cut above"),
     ("cut 5 mm from b as x; cut 5 mm from b as x", 102, "there is already a piece named 'x'"),
     ("cut 5 mm from b as b", 101, "there is already a piece named 'b'"),

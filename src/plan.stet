@@ -12,6 +12,8 @@ pub type Plan {
   pub readonly bar_length: PositiveLength?,
   pub readonly names: List<Text>,
   pub readonly steps: List<Step>,
+  // Until `blanks.sized` has lengthened it, a blank's cut has just the least that it may be.
+  pub readonly blanks: Map<PieceId, Blank>,
 }
   claim are_pieces_apart(@steps, @names.size)
 
@@ -20,11 +22,20 @@ pub fn Plan.new(
   bar_length: PositiveLength?,
   take names: List<Text>,
   take steps: List<Step>,
+  take blanks: Map<PieceId, Blank>,
 ) -> Plan {
   proved require are_pieces_apart(steps, names.size)
 
-  Plan { saw, bar_length, names, steps }
+  Plan { saw, bar_length, names, steps, blanks }
 }
+
+pub fn Plan.set_cut_length(edit self, at: Size, length: PositiveLength) {
+  :use(parent, :cut(piece, _)) = @steps[at].action else panic("only a cut has a length")
+  @steps[at].action = :use(parent, :cut(piece, length))
+}
+
+// How the plan asks for a piece whose length is to be worked out.
+pub type Blank = enough | at_least(PositiveLength)
 
 // Each piece is one of `count`, and each cut makes one that hasn't come up before. So no cut can
 // replace the bar or a destroyed specimen.

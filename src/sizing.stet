@@ -3,12 +3,9 @@
 // Nor does length help once a test has destroyed the piece, so the steps after that don't count.
 part proofs/sizing
 
-import ./length { Length, Mm, PositiveLength }
+import ./length { Length, Mm, PositiveLength, hair }
 import ./plan { Outcome, PieceId, Plan, Step, Work, depth_after }
 import ./rules { Results, follow }
-
-// The least that two lengths can differ by.
-const hair: Mm = 0.001
 
 // The lengths add up to more than a Length can hold.
 pub data TooLong { line: Int }
