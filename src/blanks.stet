@@ -3,8 +3,12 @@ import ./length { PositiveLength }
 import ./plan { Plan }
 import ./sizing { Stock }
 
+// An `enough` blank that nothing gives a length.
+pub data Unused { line: Int, name: Text }
+
 // Returns the plan as if each blank's length had been written in it.
 pub fn sized(written: Plan) -> Plan {
+  refuse_unused(written)
   var sized = written
 
   // A blank's need includes the blanks that are cut from it, and those come later in the plan.
@@ -17,4 +21,37 @@ pub fn sized(written: Plan) -> Plan {
   }
 
   sized
+}
+
+fn refuse_unused(of: Plan) fails Unused {
+  for at, step in of.steps {
+    :use(_, :cut(piece, _)) = step.action else continue
+    if of.blanks.get(piece) is some(:enough) and not is_used(of, Stock { piece, start: at + 1 }) {
+      fail Unused { line: step.line, name: of.names[piece] }
+    }
+  }
+}
+
+// Whether some branch from the stock's start cuts from it or tests it.
+fn is_used(of: Plan, stock: Stock) -> Bool {
+  // For each arm that this step is in, whether such a branch is passing over it. None is for the
+  // arms that the cut itself is in, so those have no item until their `else`.
+  var is_reached = true, passing_over = List<Bool>()
+  for at in stock.start..of.steps.size {
+    match of.steps[at].action {
+      :use(piece, work) => if is_reached and piece == stock.piece and work is not :treat(_) {
+        return true
+      }
+      :if_failed(_) => passing_over.push(is_reached)
+      :otherwise => {
+        other = passing_over.pop() == true
+        passing_over.push(is_reached)
+        is_reached = other
+      }
+      :end => if passing_over.pop() == true { is_reached = true }
+      :stop => is_reached = false
+    }
+  }
+
+  false
 }

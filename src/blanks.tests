@@ -52,3 +52,27 @@ test "a blank whose need overflows is refused" {
     "cut enough from b as k; cut 9000000000000000 mm from k as x, y"
   ) fails sizing.TooLong { line: 102 }
 }
+
+test "an 'enough' blank is refused unless a branch from its cut cuts from it or tests it" {
+  in_retest = "run scan on b; if failed; cut enough from b as k"
+  (steps, line) = each(
+    ("cut enough from b as k", 101),
+    ("cut enough from b as k; apply aged to k", 101),
+    ("{in_retest}; else; run scan on k; end", 103),
+    ("{in_retest}; stop; end; run scan on k", 103),
+    ("{in_retest}; run scan on b; if failed; stop; else; stop; end; end; run scan on k", 103),
+  )
+  expect lengths(steps) fails Unused { line, name: "k" }
+}
+
+test "one use on one branch will do, however little it needs" {
+  expect lengths("cut enough from b as k; run scan on b; if failed; run scan on k; end") == [20]
+  expect lengths("run scan on b; if failed; cut enough from b as k; end; run scan on k") == [20]
+  expect lengths("cut enough from b as k; cut 0.001 mm from k as x") == [0.001]
+}
+
+test "the first unused blank is named, and not one that it's cut from" {
+  expect lengths(
+    "cut enough from b as j; cut enough from j as k, l; cut enough from b as m"
+  ) fails Unused { line: 102, name: "k" }
+}

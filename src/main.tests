@@ -122,6 +122,10 @@ test "input that can't be checked exits with 2" with scenarios {
       == refusal("line 101: no test is named 'pul'")
     expect run_command("-", input: sample("cut 9000000000000000 mm from b as x, y"))
       == refusal("line 101: the lengths add up to too much to count")
+    expect run_command("-", input: sample("cut enough from b as k, witness; run scan on k"))
+      == refusal(
+        "line 101: can't tell how long 'witness' has to be, since no branch from here cuts from it or tests it"
+      )
     for arguments in ["", "- --bar 0", "- --bar -5", "- --bar 1.0001", "- --bar long"] {
       expect run_command(arguments, input: sample(retest)).exit_code == 2
     }
