@@ -1,6 +1,6 @@
 // Gives each blank its length. After that it's a piece like any other.
 import ./length { PositiveLength }
-import ./plan { Plan }
+import ./plan { Outcome, PieceId, Plan }
 import ./sizing { Stock }
 
 // An `enough` blank that nothing gives a length.
@@ -54,4 +54,27 @@ fn is_used(of: Plan, stock: Stock) -> Bool {
   }
 
   false
+}
+
+pub data Explained { line: Int, piece: PieceId, length: PositiveLength, reason: Reason }
+
+// `failures` are those on the blank's own worst branch.
+pub type Reason = minimum | needed(failures: List<Outcome>)
+
+// Says why each blank of a sized plan is as long as it is, in the order written.
+pub fn explain(of: Plan) -> List<Explained> {
+  var explained = List<Explained>()
+  for at, step in of.steps {
+    :use(_, :cut(piece, length)) = step.action else continue
+    blank = of.blanks.get(piece) else continue
+    reason: Reason = if blank == :at_least(length) {
+      :minimum
+    } else {
+      :needed(sizing.worst_branch(of, Stock { piece, start: at + 1 }).failures())
+    }
+
+    explained.push(Explained { line: step.line, piece, length, reason })
+  }
+
+  explained
 }

@@ -44,7 +44,9 @@ fn review(text: Str, bar: PositiveLength?) -> (Exit, Text) {
   worst = sizing.worst_branch(plan, sizing.whole_bar)
 
   reporter = Reporter.new(plan)
-  summary = report.summary(problems.size, shortest, given) + reporter.worst_branch(worst.failures())
+  summary = report.summary(problems.size, shortest, given)
+    + reporter.worst_branch(worst.failures())
+    + blanks.explain(plan).map(blank => reporter.blank(blank)).join("")
   if not problems.is_empty() {
     listed = problems.map(problem => reporter.problem(problem)).join("")
     return (:has_problems, "{listed}\n{summary}")

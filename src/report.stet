@@ -1,5 +1,6 @@
 // Puts the findings into words.
 import unicode
+import ./blanks { Explained }
 import ./cases { Trouble }
 import ./checker { Problem }
 import ./cutting { Bench }
@@ -57,6 +58,16 @@ fn Reporter.route(self, route: [Outcome]) -> Text {
 pub fn Reporter.worst_branch(self, failures: [Outcome]) -> Text {
   if failures.is_empty() { return "Worst branch: every test passes.\n" }
   "Worst branch: {@route(failures)}. Any other test passes.\n"
+}
+
+pub fn Reporter.blank(self, blank: Explained) -> Text {
+  reason = match blank.reason {
+    :minimum => "its stated minimum"
+    :needed(failures) if failures.is_empty() => "needed when every later test passes"
+    :needed(failures) => "needed when {@route(failures)}"
+  }
+
+  "Blank {@names[blank.piece]} at line {blank.line}: {show(blank.length)}, {reason}.\n"
 }
 
 pub fn Reporter.cutting_list(self, bench: Bench) -> Text {
