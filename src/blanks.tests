@@ -1,4 +1,6 @@
+import random
 import ./length { Mm }
+import ./model
 import ./parser
 import ./samples { sample }
 
@@ -75,4 +77,50 @@ test "the first unused blank is named, and not one that it's cut from" {
   expect lengths(
     "cut enough from b as j; cut enough from j as k, l; cut enough from b as m"
   ) fails Unused { line: 102, name: "k" }
+}
+
+// Sizes a random plan's blanks both ways, and returns them, or none if the plan is refused.
+fn compare_with_model(seed: u64) -> List<model.Blank>? {
+  var rng = random.new(seed)
+  var sketch = model.random_sketch_with_blanks(edit rng)
+  written = parser.parse(sketch.text())
+  expected = sketch.size_blanks() catch unused {
+    expect sized(written) fails Unused { line: unused.line, name: "p{unused.piece}" }
+    return none
+  }
+
+  of = sized(written)
+  expect expected == explain(of).map(blank => model.Blank {
+    line: blank.line,
+    piece: blank.piece,
+    length: blank.length,
+    failing: match blank.reason {
+      :minimum => none
+      :needed(failures) => failures.map(outcome => outcome.test_line)
+    },
+  })
+
+  bar = sizing.shortest_bar(of)
+  expect sketch.every_branch(bar - 0.001).any(branch => branch.runs_short_of(0))
+  for branch in sketch.every_branch(bar) {
+    expect not branch.runs_short_of(0)
+    expect not expected.any(blank => branch.runs_short_of(blank.piece))
+  }
+
+  expected
+}
+
+test "blanks and their bar come out as they do by trying lengths on every branch" (seed: u64) {
+  set_time_limit(120s)
+  _ = compare_with_model(seed)
+}
+
+test "so they do on many fixed plans, which between them have every kind of blank" {
+  set_time_limit(120s)
+  results = List.filled_by(600, seed => compare_with_model(u64(seed)))
+  expect results.count(blanks => blanks is none) >= 30
+  found = results.flat_map(blanks => blanks else [])
+  expect found.count(blank => blank.failing is none) >= 30
+  expect found.count(blank => blank.failing is some([])) >= 30
+  expect found.count(blank => blank.failing is some([_, ..])) >= 30
 }

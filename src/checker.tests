@@ -1,4 +1,5 @@
 import random
+import ./blanks
 import ./cases { Kind }
 import ./model
 import ./parser
@@ -98,7 +99,7 @@ fn compare_random_plan(seed: u64) -> List<Kind> {
 
 // Checks a plan both ways, and returns the kinds of problem that it has.
 fn compare_with_model(sketch: model.Sketch, bar_length: Length) -> List<Kind> {
-  found = check(parser.parse(sketch.text()), bar_length)
+  found = check(blanks.sized(parser.parse(sketch.text())), bar_length)
   branches = sketch.every_branch(bar_length)
 
   // Whatever goes wrong on any branch is reported, once.
@@ -131,6 +132,14 @@ test "so it does on many fixed plans, which between them have every kind of prob
   results = List.filled_by(3000, seed => compare_random_plan(u64(seed)))
   expect results.count(kinds => kinds.is_empty()) >= 100
   for kind in Kind.all { expect results.count(kinds => kinds.has(kind)) >= 100 }
+}
+
+test "so it does on plans with blanks" (seed: u64) {
+  set_time_limit(120s)
+  var rng = random.new(seed)
+  var sketch = model.random_sketch_with_blanks(edit rng)
+  _ = sketch.size_blanks() catch model.UnusedBlank(_) { return }
+  _ = compare_with_model(sketch, Length(1 + rng.below(45)))
 }
 
 // Random plans seldom leave a piece with several lengths that are all about to run out.

@@ -6,6 +6,7 @@ import ./length { Mm }
 
 pub type Line =
   | cut(parent: Int, pieces: List<Int>, length: Int)
+  | cut_blanks(parent: Int, pieces: List<Int>, minimum: Int?)
   | apply(pieces: List<Int>, treatment: Text)
   | run(pieces: List<Int>, test: Test)
   | if_failed
@@ -22,12 +23,43 @@ pub table Test | low: Int | high: Int? | conditions: Str    | effect: Str {
 }
 
 // The steps start at line 101, and the bar is piece 0.
-pub data Sketch { saw: Int, lines: List<Line> = [], pieces: Int = 1 }
+pub data Sketch {
+  saw: Int,
+  lines: List<Line> = [],
+  pieces: Int = 1,
+  blank_lengths: Map<Int, Mm> = Map(),
+  // The blank that's being sized, which gets its length whatever state its parent is in.
+  granted: Int? = none,
+}
 
 pub fn random_sketch(edit rng: random.Rng) -> Sketch {
   var sketch = Sketch { saw: rng.below(3) }
   _ = sketch.add_block(edit rng, 1 + rng.below(14))
   sketch
+}
+
+// Turns some of a random plan's cuts into blanks, which `size_blanks` then has to size.
+pub fn random_sketch_with_blanks(edit rng: random.Rng) -> Sketch {
+  var sketch = random_sketch(edit rng)
+  for index in 0..sketch.lines.size {
+    :cut(parent, pieces, length) = sketch.lines[index] else continue
+    is_mentioned = pieces.all(piece => sketch.lines.any(line => line.uses(piece)))
+    if rng.below(if is_mentioned { 2 } else { 12 }) == 0 {
+      sketch.lines[index] = :cut_blanks(parent, pieces, none)
+    } else if rng.below(2) == 0 {
+      sketch.lines[index] = :cut_blanks(parent, pieces, length)
+    }
+  }
+
+  sketch
+}
+
+fn Line.uses(self, piece: Int) -> Bool {
+  match self {
+    :cut(parent, _, _) | :cut_blanks(parent, _, _) => parent == piece
+    :apply(pieces, _) | :run(pieces, _) => pieces.has(piece)
+    else => false
+  }
 }
 
 // Returns whether any branch goes on after the block.
@@ -85,6 +117,10 @@ pub fn Sketch.text(self) -> Text {
 fn Line.text(self) -> Text {
   match self {
     :cut(parent, pieces, length) => "cut {length} mm from p{parent} as {names(pieces)}"
+    :cut_blanks(parent, pieces, minimum) => {
+      size = if minimum is some(least) { "at least {least} mm" } else { "enough" }
+      "cut {size} from p{parent} as {names(pieces)}"
+    }
     :apply(pieces, treatment) => "apply {treatment} to {names(pieces)}"
     :run(pieces, test) => "run {test.name} on {names(pieces)}"
     :if_failed => "if failed"
@@ -128,14 +164,13 @@ pub fn Sketch.every_branch(self, bar: Mm) -> List<Branch> {
 
 const no_steel: Trouble = :unfit(:spent(:used_up(0)))
 
+fn untreated(length: Mm) -> Steel {
+  Steel { length, history: [], spent: if length == 0 { no_steel } else { none } }
+}
+
 pub fn Sketch.follow(self, failing: [Int], bar: Mm) -> Branch {
   var branch = Branch { failing }, is_taken = List<Bool>()
-  branch.pieces[0] = Steel {
-    length: bar,
-    history: [],
-    spent: if bar == 0 { no_steel } else { none },
-  }
-
+  branch.pieces[0] = untreated(bar)
   for index, line in @lines {
     number = 101 + index
     match line {
@@ -144,9 +179,11 @@ pub fn Sketch.follow(self, failing: [Int], bar: Mm) -> Branch {
       :end => _ = is_taken.pop()
       _ if is_taken.has(false) => {}
       :stop => break
-      :cut(parent, pieces, _) => for new_piece in pieces {
+      :cut(parent, pieces, _) | :cut_blanks(parent, pieces, _) => for new_piece in pieces {
+        length = if line is :cut(_, _, fixed) { Mm(fixed) } else { @blank_lengths[new_piece] }
         branch.pieces[new_piece] = none
-        branch.perform(line, Use { line: number, piece: parent, new_piece }, Mm(@saw))
+        branch.perform(line, Use { line: number, piece: parent, new_piece }, Mm(@saw), length)
+        if @granted == new_piece { branch.pieces[new_piece] = untreated(length) }
       }
       :apply(pieces, _) | :run(pieces, _) => for piece in pieces {
         branch.perform(line, Use { line: number, piece }, Mm(@saw))
@@ -157,7 +194,7 @@ pub fn Sketch.follow(self, failing: [Int], bar: Mm) -> Branch {
   branch
 }
 
-fn Branch.perform(edit self, line: Line, use: Use, saw: Mm) {
+fn Branch.perform(edit self, line: Line, use: Use, saw: Mm, length: Mm = 0) {
   Use { line: number, piece, .. } = use
   @reached.push(use)
   entry = @pieces.get(piece) else return @findings.push((use, :not_cut))
@@ -171,13 +208,13 @@ fn Branch.perform(edit self, line: Line, use: Use, saw: Mm) {
     if test.effect == "leaves b" { steel.history.push("b") }
   }
 
-  if line is :cut(_, _, length) and use.new_piece is some(new_piece) {
-    if steel.length < Mm(length) {
-      @findings.push((use, :unfit(:too_short(steel.length, Mm(length)))))
+  if use.new_piece is some(new_piece) {
+    if steel.length < length {
+      @findings.push((use, :unfit(:too_short(steel.length, length))))
       steel.spent = :unfit(:spent(:ran_out(number)))
     } else {
-      @pieces[new_piece] = Steel { length: Mm(length), history: steel.history }
-      behind = steel.length - Mm(length)
+      @pieces[new_piece] = Steel { length: length, history: steel.history }
+      behind = steel.length - length
       steel.length = if behind > saw { behind - saw } else { 0 }
       @sawdust += behind - steel.length
       if behind <= saw { steel.spent = :unfit(:spent(:used_up(number))) }
@@ -203,4 +240,84 @@ fn Steel.troubles(self, test: Test) -> List<Trouble> {
   }
 
   found
+}
+
+// `failing` has the lines of the failures that the report names, or is none for a stated minimum.
+pub data Blank { line: Int, piece: Int, length: Mm, failing: List<Int>? }
+
+pub data UnusedBlank { line: Int, piece: Int }
+
+// Finds each blank's length by trying lengths on every branch that goes on from its cut.
+pub fn Sketch.size_blanks(edit self) -> List<Blank> fails UnusedBlank {
+  var cuts = List<(Use, Int?)>()
+  for index, line in @lines {
+    :cut_blanks(parent, pieces, minimum) = line else continue
+    for piece in pieces {
+      cuts.push((Use { line: 101 + index, piece: parent, new_piece: piece }, minimum))
+      @blank_lengths[piece] = 1
+    }
+  }
+
+  for (cut, minimum) in cuts {
+    is_used = @branches_from(cut, 1).any(branch => {
+      branch.reached.any(
+        use => use.piece == cut.made() and @lines[use.line - 101] is not :apply(_, _)
+      )
+    })
+
+    if minimum is none and not is_used { fail UnusedBlank { line: cut.line, piece: cut.made() } }
+  }
+
+  var blanks = List<Blank>()
+  for (cut, minimum) in reverse cuts {
+    need = @least_that_does(cut)
+    blank = if minimum is some(least) and Mm(least) >= need {
+      Blank { line: cut.line, piece: cut.made(), length: Mm(least), failing: none }
+    } else {
+      // Of those that run short, this one passes at the first test where it differs from any other.
+      short = @short_branches(cut, need - 0.001)
+      failing = short.min_by(lines => lines.map(line => -line)) else panic("none runs short")
+      Blank { line: cut.line, piece: cut.made(), length: need, failing: copy failing }
+    }
+
+    @blank_lengths[blank.piece] = blank.length
+    blanks.insert(0, blank)
+  }
+
+  blanks
+}
+
+fn Use.made(self) -> Int { @new_piece else panic("it isn't a cut") }
+
+// Searches by halves, for a length of up to 1,000 mm.
+fn Sketch.least_that_does(self, cut: Use) -> Mm {
+  var too_short = -1, enough = 1_000_000
+  while enough - too_short > 1 {
+    middle = (too_short + enough) / 2
+    if @short_branches(cut, Mm(0.001) * middle).is_empty() {
+      enough = middle
+    } else {
+      too_short = middle
+    }
+  }
+
+  Mm(0.001) * enough
+}
+
+// For each branch on which a blank of this length runs short, the tests that fail after its cut.
+fn Sketch.short_branches(self, cut: Use, length: Mm) -> List<List<Int>> {
+  short = @branches_from(cut, length).filter(branch => branch.runs_short_of(cut.made()))
+  short.map(branch => branch.failing.filter(line => line > cut.line))
+}
+
+fn Sketch.branches_from(self, cut: Use, length: Mm) -> List<Branch> {
+  var trial = Sketch { ..self, granted: cut.made() }
+  trial.blank_lengths[cut.made()] = length
+  trial.every_branch(0).filter(branch => branch.reached.has(cut))
+}
+
+pub fn Branch.runs_short_of(self, piece: Int) -> Bool {
+  @findings.any(((use, trouble)) => {
+    use.piece == piece and trouble is :unfit(:too_short(_, _) | :spent(:used_up(_) | :ran_out(_)))
+  })
 }
