@@ -1,7 +1,7 @@
 // The states that one piece can be in at one point of a plan, over all the branches that get there.
 import ./length { Length, Mm }
 import ./piece { Fault, History, Piece, Spent }
-import ./plan { Outcome, Plan, Step, Work }
+import ./plan { Outcome, PieceId, Plan, Step, Work }
 import ./proofs/pruning { Risk, has_risk }
 import ./rules { Steel }
 
@@ -92,10 +92,12 @@ fn Case.after(self, outcome: Outcome) -> Case { Case { state: @state, route: @ro
 
 // Keeps a piece's cases few, however many branches there are. `hopeful` has each history that a
 // test accepts, or may accept after more treatments. `cuts_on_line` counts each line's cuts.
+// `last_use` has the position of the last step that's given each piece, or 0 if none is.
 pub type Pruner {
   pub readonly of: ProofOnly<Plan>,
   hopeful: Set<History>,
   cuts_on_line: Map<Int, Int>,
+  last_use: List<Size>,
 }
   claim every step in @of.steps { has_hopes_of(@hopeful, step) }
 
@@ -114,7 +116,9 @@ pub fn Pruner.new(of: Plan) -> Pruner {
   claim identical(result.of, of)
 
   var hopeful = Set<History>(), cuts_on_line = Map<Int, Int>()
-  for step in of.steps {
+  var last_use = List<Size>.filled(of.names.size, 0)
+  for at, step in of.steps {
+    if step.action is :use(piece, _) { last_use[piece] = at }
     if step.action is :use(_, :cut(_, _)) { cuts_on_line.increment(step.line) }
     :use(_, :run(method)) = step.action else continue
     :one_of(accepted) = method.conditions else continue
@@ -123,8 +127,11 @@ pub fn Pruner.new(of: Plan) -> Pruner {
     }
   }
 
-  Pruner { of: proof_only(of), hopeful, cuts_on_line }
+  Pruner { of: proof_only(of), hopeful, cuts_on_line, last_use }
 }
+
+// Whether no step from `at` on is given this piece, so that its cases no longer matter.
+pub fn Pruner.is_done_with(self, piece: PieceId, at: Size) -> Bool { @last_use[piece] < at }
 
 // Whether a piece that's spent like this in all the cases that were kept is so on every branch. At
 // a line with several cuts, the shortest and the longest case can both run out while one that was

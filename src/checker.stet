@@ -71,7 +71,7 @@ pub fn check(of: Plan, bar_length: Length) -> List<Problem> {
       :use(piece, work) => checker.use(piece, work, step.line)
       :if_failed(test_line) => checker.enter_arm(test_line)
       :otherwise => checker.switch_arms()
-      :end => checker.join_arms()
+      :end => checker.join_arms(at)
       :stop => checker.has_stopped = true
     }
 
@@ -240,20 +240,22 @@ fn Checker.switch_arms(edit self) {
   @arms.push(Arm { outcome: Outcome { ..arm.outcome, failed: false }, after_failure })
 }
 
-fn Checker.join_arms(edit self) {
+// A piece that no later step uses is left as it was before the `if failed`. Otherwise every piece
+// of a deeply nested retest would be joined again at each `end` around it.
+fn Checker.join_arms(edit self, at: Size) {
   claim @has_joined(old self)
 
   (arm, after_pass) = @leave_arm()
   if arm.outcome.failed { panic("the parser gives each 'if failed' an 'else'") }
   match (arm.after_failure, after_pass) {
     (none, none) => @has_stopped = true
-    (some(changes), none) | (none, some(changes)) => @adopt(changes)
-    (some(failed), some(passed)) => @adopt_both(arm.outcome.test_line, failed, passed)
+    (some(changes), none) | (none, some(changes)) => @adopt(at, changes)
+    (some(failed), some(passed)) => @adopt_both(at, arm.outcome.test_line, failed, passed)
   }
 }
 
 // Goes on with the changes of the one arm that didn't stop.
-fn Checker.adopt(edit self, changes: Pieces) {
+fn Checker.adopt(edit self, at: Size, changes: Pieces) {
   claim @has_only_set(old self)
   claim every risk: Risk { @holds_now(risk) == (old self).holds_with(changes, risk) }
 
@@ -262,11 +264,11 @@ fn Checker.adopt(edit self, changes: Pieces) {
       _rest.has(risk.piece) or @holds_now(risk) == (old self).holds_with(changes, risk)
     }
 
-    @set(piece, now)
+    if not @pruner.is_done_with(piece, at) { @set(piece, now) }
   }
 }
 
-fn Checker.adopt_both(edit self, test_line: Int, failed: Pieces, passed: Pieces) {
+fn Checker.adopt_both(edit self, at: Size, test_line: Int, failed: Pieces, passed: Pieces) {
   claim @has_only_set(old self)
   claim every risk: Risk {
     @holds_now(risk) == ((old self).holds_with(failed, risk) or (old self).holds_with(passed, risk))
@@ -285,6 +287,7 @@ fn Checker.adopt_both(edit self, test_line: Int, failed: Pieces, passed: Pieces)
           == ((old self).holds_with(failed, risk) or (old self).holds_with(passed, risk))
     }
 
+    if @pruner.is_done_with(piece, at) { continue }
     on_failure = failed.get(piece) else @pieces[piece]
     on_pass = passed.get(piece) else @pieces[piece]
     both = cases.join(test_line, on_failure, on_pass)

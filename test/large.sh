@@ -18,6 +18,22 @@ write_plan() {
   }' > plan
 }
 
+# Writes a plan with $1 blanks, each with a retest. They come one after another or, if $2 is
+# "nested", each is cut from the last, inside its retest.
+write_blanks() {
+  awk -v count="$1" -v shape="$2" 'BEGIN {
+    print "saw 3 mm\nbar b\ntreatments a\ntest t\nlength 55 mm\ndestroys\ncondition any\nend"
+    for (i = 0; i < count; i++) {
+      parent = shape == "nested" && i > 0 ? "k" (i - 1) : "b"
+      printf "cut enough from %s as k%d\napply a to k%d\n", parent, i, i
+      printf "cut 55 mm from k%d as x%d\nrun t on x%d\nif failed\n", i, i, i
+      printf "cut 55 mm from k%d as y%d\nrun t on y%d\n", i, i, i
+      if (shape != "nested") print "end"
+    }
+    if (shape == "nested") for (i = 0; i < count; i++) print "end"
+  }' > plan
+}
+
 # Checks the plan, with any further arguments, for an exit code and a piece of output.
 expect_run() {
   expected_code=$1
@@ -45,3 +61,12 @@ expect_run 1 "can't cut y499 from b" --bar 18121.749
 write_plan 1000 treated
 expect_run 0 "Shortest bar: 36499.501 mm."
 expect_run 1 "can't apply a1 to b" --bar 36499.5
+
+# Each blank takes 113 mm and a saw's width, apart from the last.
+write_blanks 1000 flat
+expect_run 0 "Shortest bar: 115997 mm."
+expect_run 1 "Blank k999 at line 8001: 113 mm, needed when t fails at line 8004." --bar 115996.999
+
+write_blanks 1000 nested
+expect_run 0 "Blank k0 at line 9: 115997 mm, needed when t fails at line 12."
+expect_run 0 "Blank k999 at line 7002: 113 mm, needed when t fails at line 7005."
