@@ -3,6 +3,7 @@ import ./length { Length, Mm }
 import ./piece { Fault, History, Piece, Spent }
 import ./plan { Outcome, PieceId, Plan, Step, Work }
 import ./proofs/pruning { Risk, has_risk }
+import ./proofs/risk { is_unused_from }
 import ./rules { Steel }
 
 pub type State =
@@ -100,6 +101,9 @@ pub type Pruner {
   last_use: List<Size>,
 }
   claim every step in @of.steps { has_hopes_of(@hopeful, step) }
+  claim @last_use.size == @of.names.size and every at, step in @of.steps {
+    if step.action is :use(piece, _) { at <= @last_use[piece] }
+  }
 
 spec fn has_hopes_of(hopeful: Set<History>, step: Step) -> Bool {
   if step.action is :use(_, :run(method)) and method.conditions is :one_of(accepted) {
@@ -131,7 +135,11 @@ pub fn Pruner.new(of: Plan) -> Pruner {
 }
 
 // Whether no step from `at` on is given this piece, so that its cases no longer matter.
-pub fn Pruner.is_done_with(self, piece: PieceId, at: Size) -> Bool { @last_use[piece] < at }
+pub fn Pruner.is_done_with(self, piece: PieceId, at: Size) -> Bool {
+  claim if result { is_unused_from(@of, at, piece) }
+
+  @last_use[piece] < at
+}
 
 // Whether a piece that's spent like this in all the cases that were kept is so on every branch. At
 // a line with several cuts, the shortest and the longest case can both run out while one that was

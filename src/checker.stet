@@ -10,7 +10,7 @@ import ./length { Length }
 import ./piece { Piece }
 import ./plan { Outcome, PieceId, Plan, Step, Work }
 import ./proofs/pruning { Risk, has_risk }
-import ./proofs/risk { leads_to, one_piece_at_a_time, starts_at_risk }
+import ./proofs/risk { is_unused_from, one_piece_at_a_time, starts_at_risk, unused_leads_nowhere }
 import ./rules { Issue }
 
 // It happens on every branch that reaches the line with these outcomes.
@@ -243,7 +243,7 @@ fn Checker.switch_arms(edit self) {
 // A piece that no later step uses is left as it was before the `if failed`. Otherwise every piece
 // of a deeply nested retest would be joined again at each `end` around it.
 fn Checker.join_arms(edit self, at: Size) {
-  claim @has_joined(old self)
+  claim @has_joined(old self, at)
 
   (arm, after_pass) = @leave_arm()
   if arm.outcome.failed { panic("the parser gives each 'if failed' an 'else'") }
@@ -257,11 +257,16 @@ fn Checker.join_arms(edit self, at: Size) {
 // Goes on with the changes of the one arm that didn't stop.
 fn Checker.adopt(edit self, at: Size, changes: Pieces) {
   claim @has_only_set(old self)
-  claim every risk: Risk { @holds_now(risk) == (old self).holds_with(changes, risk) }
+  claim every risk: Risk {
+    is_unused_from(@pruner.of, at, risk.piece)
+      or @holds_now(risk) == (old self).holds_with(changes, risk)
+  }
 
   for piece, now in changes {
     invariant every risk: Risk {
-      _rest.has(risk.piece) or @holds_now(risk) == (old self).holds_with(changes, risk)
+      _rest.has(risk.piece)
+        or is_unused_from(@pruner.of, at, risk.piece)
+        or @holds_now(risk) == (old self).holds_with(changes, risk)
     }
 
     if not @pruner.is_done_with(piece, at) { @set(piece, now) }
@@ -271,7 +276,9 @@ fn Checker.adopt(edit self, at: Size, changes: Pieces) {
 fn Checker.adopt_both(edit self, at: Size, test_line: Int, failed: Pieces, passed: Pieces) {
   claim @has_only_set(old self)
   claim every risk: Risk {
-    @holds_now(risk) == ((old self).holds_with(failed, risk) or (old self).holds_with(passed, risk))
+    is_unused_from(@pruner.of, at, risk.piece)
+      or @holds_now(risk)
+        == ((old self).holds_with(failed, risk) or (old self).holds_with(passed, risk))
   }
 
   pieces = Set.of(failed.keys() + passed.keys())
@@ -283,6 +290,7 @@ fn Checker.adopt_both(edit self, at: Size, test_line: Int, failed: Pieces, passe
 
     invariant every risk: Risk {
       _rest.has(risk.piece)
+        or is_unused_from(@pruner.of, at, risk.piece)
         or @holds_now(risk)
           == ((old self).holds_with(failed, risk) or (old self).holds_with(passed, risk))
     }

@@ -93,12 +93,13 @@ spec fn Checker.has_switched(self, before: Checker) -> Bool {
     }
 }
 
-spec fn Checker.has_joined(self, before: Checker) -> Bool {
+spec fn Checker.has_joined(self, before: Checker, at: Int) -> Bool {
   @has_same_plan(before)
     and @problems == before.problems
     and @keeps_waiting(before, 1, -1)
     and every risk: Risk {
-      @holds(0, risk) == (before.holds(0, risk) or before.holds(1, risk))
+      is_unused_from(@pruner.of, at, risk.piece)
+        or @holds(0, risk) == (before.holds(0, risk) or before.holds(1, risk))
     }
 }
 
@@ -126,12 +127,12 @@ spec fn Checker.has_used(self, before: Checker, piece: Int, work: Work, line: In
     }
 }
 
-spec fn Checker.has_taken(self, before: Checker, step: Step) -> Bool {
+spec fn Checker.has_taken(self, before: Checker, at: Int, step: Step) -> Bool {
   match step.action {
     :use(piece, work) => @has_used(before, piece, work, step.line)
     :if_failed(_) => @has_entered(before)
     :otherwise => @has_switched(before)
-    :end => @has_joined(before)
+    :end => @has_joined(before, at)
     :stop => identical(self, Checker { ..before, has_stopped: true })
   }
 }
@@ -157,26 +158,14 @@ proof fn foresees_at_start(checker: Checker, of: Plan, bar: Length) {
         == (piece < of.names.size and checker.is_at_risk(0, piece, issue))
     } by {
       if piece >= of.names.size {
-        is_never_used(of, 0, 0, piece, rules.steel_after([], of.saw, bar, piece), issue)
+        unused_leads_nowhere(of, 0, 0, piece, rules.steel_after([], of.saw, bar, piece), issue)
       }
     }
   }
 }
 
-proof fn is_never_used(
-  of: Plan,
-  at: Int,
-  depth: Int,
-  piece: Int,
-  steel: rules.Steel,
-  issue: Issue,
-) {
-  require piece >= of.names.size
-  claim not leads_to(of, at, depth, piece, steel, issue)
-}
-
 proof fn foresees_the_same(before: Checker, after: Checker, of: Plan, at: Int) {
-  require before.is_for(of), 0 <= at < of.steps.size, after.has_taken(before, of.steps[at])
+  require before.is_for(of), 0 <= at < of.steps.size, after.has_taken(before, at, of.steps[at])
   claim every issue: Issue { after.foresees(at + 1, issue) == before.foresees(at, issue) }
 
   prove every issue: Issue { after.foresees(at + 1, issue) == before.foresees(at, issue) } by {
@@ -186,9 +175,27 @@ proof fn foresees_the_same(before: Checker, after: Checker, of: Plan, at: Int) {
       prove every piece in 0..of.names.size {
         after.is_at_risk(at + 1, piece, issue) == before.is_at_risk(at, piece, issue)
       } by {
-        branching_is_exact(before, after, of, at, piece, issue)
+        if is_unused_from(of, at, piece) {
+          is_past_risk(before, of, at, piece, issue)
+          is_past_risk(after, of, at + 1, piece, issue)
+        } else {
+          branching_is_exact(before, after, of, at, piece, issue)
+        }
       }
     }
+  }
+}
+
+proof fn is_past_risk(checker: Checker, of: Plan, at: Int, piece: Int, issue: Issue) {
+  require checker.is_for(of), is_unused_from(of, at, piece)
+  claim not checker.is_at_risk(at, piece, issue)
+
+  prove every depth in 0..=checker.arms.size {
+    every case in checker.cases_at(depth, piece) {
+      not Risk { at, depth, piece, issue }.is_run_by(of, case.state.steel())
+    }
+  } by {
+    unused_leads_nowhere(of, at, depth, piece, case.state.steel(), issue)
   }
 }
 
@@ -212,8 +219,9 @@ proof fn branching_is_exact(
   piece: Int,
   issue: Issue,
 ) {
-  require before.is_for(of), 0 <= at < of.steps.size, after.has_taken(before, of.steps[at])
+  require before.is_for(of), 0 <= at < of.steps.size, after.has_taken(before, at, of.steps[at])
   require 0 <= piece < of.names.size, of.steps[at].action is not :use(_, _)
+  require not is_unused_from(of, at, piece)
   claim after.is_at_risk(at + 1, piece, issue) == before.is_at_risk(at, piece, issue)
 
   action = of.steps[at].action

@@ -164,3 +164,21 @@ proof fn no_way_meets_issue(
     }
   }
 }
+
+pub spec fn is_unused_from(of: Plan, at: Int, piece: Int) -> Bool {
+  every later, step in of.steps {
+    if later >= at and step.action is :use(used, _) { used != piece }
+  }
+}
+
+pub proof fn unused_leads_nowhere(
+  of: Plan,
+  at: Int,
+  depth: Int,
+  piece: Int,
+  steel: Steel,
+  issue: Issue,
+) {
+  require is_unused_from(of, at, piece)
+  claim not leads_to(of, at, depth, piece, steel, issue)
+}
