@@ -2,13 +2,14 @@
 // checker's kinds of trouble, so a slip in those would show here.
 part proofs/guarantees
 
+import ./blanks
 import ./cases { Kind, kind_of }
 import ./checker
 import ./length { Mm, PositiveLength }
-import ./plan { Outcome, PieceId, Plan, Step, are_pieces_apart }
+import ./plan { Outcome, PieceId, Plan, Step, are_pieces_apart, depth_after }
 import ./proofs/apart
-import ./rules { Issue, Results, meets, steel_after, steps_taken }
-import ./sizing
+import ./rules { Issue, Results, follow, meets, steel_after, steps_taken }
+import ./sizing { Stock }
 
 // Nothing after a destructive test cuts, treats or tests its specimen, or makes another by its
 // name.
@@ -150,5 +151,40 @@ pub proof fn checker_agrees_with_sizing(of: Plan, bar: PositiveLength) {
         }
       }
     }
+  }
+}
+
+// No step of any branch finds too little of a blank, whatever the bar and its other problems.
+pub proof fn blanks_never_run_short(written: Plan, bar: Mm, at: Int, line: Int) {
+  claim if blanks.sized(written) returns of
+      and of.steps.get(at) is some(step)
+      and step.action is :use(_, :cut(piece, _))
+      and of.blanks.has(piece) {
+    not rules.is_on_a_branch(of, bar, Issue { line, piece, kind: :shortage })
+  }
+
+  if blanks.sized(written) returns of
+      and of.steps.get(at) is some(step)
+      and step.action is :use(_, :cut(piece, _))
+      and of.blanks.has(piece) {
+    issue = Issue { line, piece, kind: :shortage }
+    prove every results: Results {
+      not meets(steps_taken(of, results.outcomes), of.saw, bar, issue)
+    } by {
+      blank_lasts(of, bar, 0, 0, results.outcomes, [], issue)
+    }
+  }
+}
+
+// A blank that's longer than any stated minimum needs all of its length on its worst branch.
+pub proof fn no_shorter_blank_will_do(written: Plan, at: Size, shorter: PositiveLength) {
+  claim if blanks.sized(written) returns of
+      and of.steps.get(at) is some(step)
+      and step.action is :use(_, :cut(piece, length))
+      and of.blanks.get(piece) is some(blank)
+      and blank != :at_least(length)
+      and sizing.least_length(of, Stock { piece, start: at + 1 }) returns least
+      and sizing.worst_branch(of, Stock { piece, start: at + 1 }) returns worst {
+    shorter >= length or (length == least and rules.runs_out(worst.steps, of.saw, piece, shorter))
   }
 }

@@ -1,7 +1,7 @@
 // Turns a plan's text into steps. It refuses what's wrong on its face, such as an unknown name, and
 // leaves what depends on a piece's state to the checker.
 import ./declarations { Declarations }
-import ./length { PositiveLength, hair }
+import ./length { PositiveLength }
 import ./plan { Action, Blank, PieceId, Plan, Step }
 import ./words { mistake }
 
@@ -137,9 +137,8 @@ fn Parser.add_cut(edit self, line: Int, parent: PieceId, name: Str, length: Posi
 
 fn Parser.add_blanks(edit self, line: Int, parent_name: Str, list: [Str], blank: Blank) {
   parent = @piece(parent_name)
-  least = if blank is :at_least(minimum) { minimum } else { PositiveLength(hair) }
   for name in words.names(list) {
-    @add_cut(line, parent, name, least)
+    @add_cut(line, parent, name, blank.minimum())
     @blanks[@piece(name)] = blank
   }
 }

@@ -1,5 +1,5 @@
 // A plan as the parser leaves it, with every name looked up.
-import ./length { Length, PositiveLength }
+import ./length { Length, PositiveLength, hair }
 import ./piece { Method }
 
 // A position in `Plan.names`.
@@ -12,7 +12,7 @@ pub type Plan {
   pub readonly bar_length: PositiveLength?,
   pub readonly names: List<Text>,
   pub readonly steps: List<Step>,
-  // Until `blanks.sized` has lengthened it, a blank's cut has just the least that it may be.
+  // Until `blanks.sized` has lengthened it, a blank's cut has just its minimum.
   pub readonly blanks: Map<PieceId, Blank>,
 }
   claim are_pieces_apart(@steps, @names.size)
@@ -36,6 +36,10 @@ pub fn Plan.set_cut_length(edit self, at: Size, length: PositiveLength) {
 
 // How the plan asks for a piece whose length is to be worked out.
 pub type Blank = enough | at_least(PositiveLength)
+
+pub fn Blank.minimum(self) -> PositiveLength {
+  if self is :at_least(minimum) { minimum } else { PositiveLength(hair) }
+}
 
 // Each piece is one of `count`, and each cut makes one that hasn't come up before. So no cut can
 // replace the bar or a destroyed specimen.

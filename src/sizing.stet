@@ -16,7 +16,7 @@ pub data Stock { piece: PieceId, start: Size }
 pub const whole_bar = Stock { piece: plan.bar, start: 0 }
 
 // Whether a piece with `left` remaining gets through the steps from `at` on, whichever tests fail.
-spec fn is_enough(of: Plan, piece: Int, at: Int, depth: Int, left: Mm) -> Bool {
+pub spec fn is_enough(of: Plan, piece: Int, at: Int, depth: Int, left: Mm) -> Bool {
   decreases max(of.steps.size - at, 0)
 
   step = of.steps.get(at) else return true
@@ -37,7 +37,7 @@ spec fn is_enough(of: Plan, piece: Int, at: Int, depth: Int, left: Mm) -> Bool {
 }
 
 // Whether `need` is the least that's enough from `at` on.
-spec fn is_need(of: Plan, piece: Int, at: Int, depth: Int, need: Mm) -> Bool {
+pub spec fn is_need(of: Plan, piece: Int, at: Int, depth: Int, need: Mm) -> Bool {
   every left: Length { is_enough(of, piece, at, depth, left) == (left >= need) }
 }
 
@@ -46,7 +46,11 @@ pub spec fn runs_short(of: Plan, stock: Stock, length: Mm, outcomes: [Outcome]) 
   rules.runs_out(follow(of, stock.start, 0, outcomes, []), of.saw, stock.piece, length)
 }
 
-pub fn shortest_bar(of: Plan) -> Length fails TooLong { least_length(of, whole_bar) }
+pub fn shortest_bar(of: Plan) -> Length fails TooLong {
+  claim if succeeds { is_need(of, plan.bar, 0, 0, result) }
+
+  least_length(of, whole_bar)
+}
 
 pub fn least_length(of: Plan, stock: Stock) -> Length fails TooLong {
   // This length and every longer one is enough on every branch, and no shorter one is.
@@ -187,7 +191,7 @@ pub fn worst_branch(of: Plan, stock: Stock) -> Branch fails TooLong {
   branch
 }
 
-spec fn are_failures_needed(of: Plan, stock: Stock, shorter: Mm, outcomes: [Outcome]) -> Bool {
+pub spec fn are_failures_needed(of: Plan, stock: Stock, shorter: Mm, outcomes: [Outcome]) -> Bool {
   every at, outcome in outcomes {
     if outcome.failed {
       every rest: Results {

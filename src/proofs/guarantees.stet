@@ -112,3 +112,41 @@ proof fn meets_last(steps: [Step], saw: Mm, bar: Mm) {
     == (has_shortage(earlier, saw, bar)
       or rules.raises(last, steel_after(earlier, saw, bar, plan.bar), issue))
 }
+
+// Whether a piece in this state can't run short from `at` on.
+spec fn will_last(of: Plan, at: Int, depth: Int, piece: Int, steel: rules.Steel) -> Bool {
+  match steel {
+    :usable(length, _) => sizing.is_enough(of, piece, at, depth, length)
+    :out_of_steel => sizing.is_enough(of, piece, at, depth, 0)
+    :not_cut | :lost | :destroyed => true
+  }
+}
+
+proof fn blank_lasts(
+  of: Plan,
+  bar: Mm,
+  at: Int,
+  depth: Int,
+  outcomes: [Outcome],
+  done: [Step],
+  issue: Issue,
+) {
+  require issue.kind is :shortage, any piece, _ in of.blanks { piece == issue.piece }
+  require every cut in 0..of.steps.size { blanks.is_sized(of, cut) }
+  require not meets(done, of.saw, bar, issue)
+  require will_last(of, at, depth, issue.piece, steel_after(done, of.saw, bar, issue.piece))
+  decreases max(of.steps.size - at, 0)
+  claim not meets(follow(of, at, depth, outcomes, done), of.saw, bar, issue)
+
+  if of.steps.get(at) is some(step) {
+    if depth == 0 and step.action is :use(_, _) {
+      prove blanks.is_sized(of, at)
+      blank_lasts(of, bar, at + 1, 0, outcomes, done + [step], issue)
+    } else if depth == 0 and step.action is :if_failed(_) and outcomes.size > 0 {
+      blank_lasts(of, bar, at + 1, 0, outcomes[1..], done, issue)
+      blank_lasts(of, bar, at + 1, 1, outcomes[1..], done, issue)
+    } else if depth != 0 or step.action is not :stop {
+      blank_lasts(of, bar, at + 1, depth_after(step.action, depth), outcomes, done, issue)
+    }
+  }
+}
