@@ -20,7 +20,6 @@ pub fn sized(written: Plan) -> Plan {
 
   // A blank's need includes the blanks that are cut from it, and those come later in the plan.
   for at in reverse 0..written.steps.size {
-    invariant differs_only_in_blanks(sized, written)
     invariant every later in at..sized.steps.size { is_sized(sized, later) }
 
     :use(_, :cut(piece, _)) = written.steps[at].action else continue

@@ -140,16 +140,6 @@ pub proof fn checker_agrees_with_sizing(of: Plan, bar: PositiveLength) {
       }
     } else {
       running_short_is_an_issue(of, bar, worst.outcomes)
-      prove every issue: Issue {
-        if meets(
-          steps_taken(of, Results { outcomes: worst.outcomes }.outcomes),
-          of.saw,
-          bar,
-          issue,
-        ) {
-          rules.is_on_a_branch(of, bar, issue)
-        }
-      }
     }
   }
 }

@@ -19,20 +19,4 @@ proof fn keeps_later_sizes(before: Plan, after: Plan, at: Int) {
         == sizing.is_enough(before, piece, at + 1, 0, left)
     }
   }
-
-  prove every start in at + 1..=max(before.steps.size, at + 1) {
-    every piece: PieceId {
-      every left: PositiveLength {
-        sizing.is_enough(after, piece, start, 0, left)
-          == sizing.is_enough(before, piece, start, 0, left)
-      }
-    }
-  } by {
-    needs_the_same(before, after, piece, start, 0, left)
-  }
-}
-
-proof fn needs_the_same(a: Plan, b: Plan, piece: Int, at: Int, depth: Int, left: Mm) {
-  require agree_after(a, b, at - 1)
-  claim sizing.is_enough(a, piece, at, depth, left) == sizing.is_enough(b, piece, at, depth, left)
 }

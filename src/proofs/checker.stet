@@ -176,6 +176,7 @@ proof fn foresees_the_same(before: Checker, after: Checker, of: Plan, at: Int) {
         after.is_at_risk(at + 1, piece, issue) == before.is_at_risk(at, piece, issue)
       } by {
         if is_unused_from(of, at, piece) {
+          // It leads to no issue before this step or after it, whatever cases it's left with.
           is_past_risk(before, of, at, piece, issue)
           is_past_risk(after, of, at + 1, piece, issue)
         } else {

@@ -140,7 +140,6 @@ proof fn blank_lasts(
 
   if of.steps.get(at) is some(step) {
     if depth == 0 and step.action is :use(_, _) {
-      prove blanks.is_sized(of, at)
       blank_lasts(of, bar, at + 1, 0, outcomes, done + [step], issue)
     } else if depth == 0 and step.action is :if_failed(_) and outcomes.size > 0 {
       blank_lasts(of, bar, at + 1, 0, outcomes[1..], done, issue)
