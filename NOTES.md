@@ -41,8 +41,8 @@ None.
   `else`, `stop`, `end`, it's listed without saying that the test has to fail.
 - After a problem, checking goes on. A test still marks or destroys an unsuitable piece. A piece that
   was too short for a cut has run out, and the piece that couldn't be cut isn't checked further on
-  that branch. So a short bar hides that piece's reuse, and mending one problem can bring another to
-  light.
+  that branch. So a short bar hides that piece's reuse, and mending one problem can bring another
+  to light.
 - The shortest bar counts only the least that each step needs. If a test of the bar itself finds it
   too long, that's reported as a problem. Steps after a test that destroys the bar add nothing to it.
 - If several branches need all of the shortest bar, the worst is the one that passes at the first
@@ -50,9 +50,9 @@ None.
 - The cutting list is for the bar that was checked, and gives each piece's condition at its cut.
 
 ### Blanks
-- Each name in `cut enough` or `cut at least` is a blank with one length of its own, for every branch
-  and every bar. What it needs is counted as for the shortest bar, over the branches that go on from
-  its cut. `at least` gives the greater of that and its minimum.
+- Each name in `cut enough` or `cut at least` is a blank with one length of its own, for every
+  branch and every bar. What it needs is counted as for the shortest bar, over the branches that go
+  on from its cut. `at least` gives the greater of that and its minimum.
 - From then on it's a piece like any other. A parent that's too short for it, or a test that finds
   it too long, is the usual problem, and no piece with a fixed length grows to hold it.
 - A plan is refused if no branch from an `enough` blank's cut cuts from it or tests it. Treating it

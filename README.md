@@ -2,11 +2,13 @@
 
 Checks a steel laboratory's test plan before the bar is cut. It tracks each piece's length and
 treatments through every branch of retests, reports each step that's given a spent or unsuitable
-piece, and works out the shortest bar that covers the worst branch.
+piece, and works out the shortest bar that covers the worst branch. It also works out how long
+each blank has to be.
 
     stet build
     tmp/main examples/acceptance.plan              # works, so it prints a cutting list
     tmp/main examples/acceptance.plan --bar 850    # would a shorter bar do?
+    tmp/main examples/blanks.plan                  # how long does each blank have to be?
     tmp/main examples/mistakes.plan
 
 The last of those prints:
@@ -60,15 +62,49 @@ A test has to say all three of these:
 | Step | Meaning |
 |-|-|
 | `cut 55 mm from PIECE as NAME, ...` | Cuts a piece of that length for each name. The remainder keeps the parent's name. |
+| `cut enough from PIECE as NAME, ...` | Cuts a blank for each name, just long enough for its own later steps. |
+| `cut at least 300 mm from PIECE as NAME, ...` | The same, but no blank is shorter than that. |
 | `apply TREATMENT to PIECE, ...` | Adds the treatment to each piece's history. |
 | `run TEST on PIECE, ...` | Tests each piece. |
 | `if failed` ... `else` ... `end` | Branches on the `run` line just above. The `else` is optional, and branches can nest. |
 | `stop` | Ends this branch, as when the heat is rejected. |
 
+### Blanks
+A blank goes through the furnace with the steel for its retests, so it's cut before their results
+are known. It gets the least length that's enough whichever tests fail after its cut, and from then
+on it's a piece like any other. It may come from the bar, a piece or another blank, and may be cut
+inside a retest.
+
+    cut enough from sample as coupon
+    apply quenched to coupon
+    apply tempered to coupon
+    cut 120 mm from coupon as t1
+    run tensile on t1
+    if failed
+      cut 120 mm from coupon as t2, t3
+      run tensile on t2, t3
+    end
+
+That coupon is 366 mm long. The report has a line for each blank, as these for examples/blanks.plan:
+
+    Blank spare at line 18: 300 mm, its stated minimum.
+    Blank coupon at line 19: 1104 mm, needed when tensile fails at line 23.
+    Blank strip at line 29: 345 mm, needed when charpy fails at line 32.
+
+"Worst branch" and the cutting list are still the bar's, so they may not show a blank's retests.
+If no branch from an `enough` blank's cut either cuts from it or tests it, the plan is refused with
+exit code 2. Use `at least` for a spare.
+
 ## What's proved
 The proofs start from the plan as it was read, and end before the report is put into words.
 src/rules.stet says what a branch is and what each step does, and src/guarantees.stet says what
 can't happen in a plan that passes.
+
+For every plan whose blanks are given lengths:
+- No branch runs short of a blank, whatever the bar, and no blank is below its stated minimum.
+- Unless that minimum sets its length, any shorter blank runs short on the blank's worst branch,
+  which is a real branch from its cut. A test fails there only if passing would always do with less.
+- Nothing else in the plan changes. The rest of this section is about the plan with those lengths.
 
 For every plan and every bar:
 - A plan passes if and only if it works on every branch. When it's asked to check a plan, the command
@@ -81,7 +117,7 @@ For every plan and every bar:
   - A piece has the treatments that its parent had at the cut, and then just its own.
   - Each test gets a piece with a length and a condition that it accepts.
 - With the shortest bar or a longer one, no branch runs short of the bar itself, and the checker
-  never says so. A longer bar can't mend other problems, such as a blank that's cut too short.
+  never says so. A longer bar can't mend other problems, such as a piece that's cut too short.
 - No plan passes with a shorter bar. The worst branch is a real branch, and any shorter bar runs
   short on it.
 - A test fails on the worst branch only if passing it there would always do with a shorter bar.
@@ -99,6 +135,9 @@ For every piece and every length:
   it quotes, which of a line's cuts it's about, and that it's listed just once. On thousands of
   random plans, a plain model that follows every branch has the same problem on all the branches
   that fit the report and reach its line.
+- Which plans are refused for an unused blank, and that the report gives each blank in order, with
+  its length and its own worst branch or minimum. These are compared with a model that tries lengths
+  on every branch.
 - That the cutting list has the worst branch's cuts. It's compared with the same model.
 - Reading plans and the command line, refusing lengths whose sum overflows, the words and figures
   that are printed, and which exit code each outcome gets.
@@ -110,8 +149,10 @@ For every piece and every length:
 | 10,000 retests in a row that only cut and test | under a second |
 | 1,000 in a row that each also treat the bar, with two treatments in turn | under a second |
 | 10,000 of those | 20 to 30 seconds |
-| 2,000 retests, each inside the last | 5 to 10 seconds |
+| 2,000 retests, each inside the last | under a second |
 | 2,000 in a row, with half the bar that they need | under a second, but the report is 87 MB |
+| 1,000 blanks with a retest each, in a row or each inside the last | under a second |
+| 10,000 of those in a row | 5 to 10 seconds |
 
 ## What's checked at run time
 - The checker panics if the steps that were read include one that no branch reaches, or an `else` or

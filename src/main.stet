@@ -83,7 +83,8 @@ fn main() -> u8 {
     return give_up(:bad_input, match e {
       parser.Invalid(invalid) => "line {invalid.line}: {invalid.message}"
       blanks.Unused(blank) => {
-        "line {blank.line}: can't tell how long '{blank.name}' has to be, since no branch from here cuts from it or tests it"
+        "line {blank.line}: can't tell how long '{blank.name}' has to be, "
+          + "since no branch from here cuts from it or tests it"
       }
       sizing.TooLong(sum) => "line {sum.line}: the lengths add up to too much to count"
     })

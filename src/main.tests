@@ -133,6 +133,7 @@ test "input that can't be checked exits with 2" with scenarios {
 }
 
 const acceptance: [u8] = embed "../examples/acceptance.plan"
+const with_blanks: [u8] = embed "../examples/blanks.plan"
 const mistakes: [u8] = embed "../examples/mistakes.plan"
 
 test "the examples" with scenarios {
@@ -143,6 +144,21 @@ test "the examples" with scenarios {
     expect run_command("acceptance --bar 866.999").stdout.starts_with("line 54: can't cut t3")
     expect run_command("mistakes").stdout
       .contains("The plan has 3 problems.\nShortest bar: 489 mm.")
+  })
+}
+
+test "the example with blanks" with scenarios {
+  expected = """
+    The plan works on every branch.
+    Shortest bar: 1407 mm. The 1500 mm bar has 93 mm to spare.
+    Worst branch: every test passes.
+    Blank spare at line 18: 300 mm, its stated minimum.
+    Blank coupon at line 19: 1104 mm, needed when tensile fails at line 23.
+    Blank strip at line 29: 345 mm, needed when charpy fails at line 32.
+    """
+  with_tool(() => {
+    write_file("blanks", with_blanks)
+    expect run_command("blanks").stdout.starts_with(expected)
   })
 }
 
@@ -178,7 +194,8 @@ test "the cutting list follows pieces that are cut from pieces, and each one's c
 type Damage = drop_line(u8) | swap_lines(u8, u8) | copy_line(u8, u8) | set_byte(u16, u8)
 
 test "a damaged plan is checked or refused, with no panic or hang" (damages: List<Damage>) {
-  var lines = acceptance.split('\n').list().map(line => copy line)
+  example = each(acceptance, with_blanks)
+  var lines = example.split('\n').list().map(line => copy line)
   for damage in damages.first_items(4) {
     match damage {
       :drop_line(at) => lines[Int(at) % lines.size].clear()
@@ -193,7 +210,7 @@ test "a damaged plan is checked or refused, with no panic or hang" (damages: Lis
 
   text = lines.join("\n").utf8_lossy()
   _ = tasks.isolated(limits: tasks.Limits { cpu: :total(5s), memory: 1 << 28 }, () => {
-    review(text, none).1.size catch parser.Invalid(_) { 0 }
+    (review(text, none).1.size catch parser.Invalid(_) { 0 }) catch blanks.Unused(_) { 0 }
   })
 }
 
