@@ -1,7 +1,10 @@
 # Notes
 
 ## Open questions
-None.
+- **What should `--failed` list when the named branch itself has a cut that can't be made?** The
+  ticket doesn't say, and listing that cut would break rule 1 or 2. Here the list leaves it out and
+  goes on, as the checker does, and a line on standard error says so. It could stop at that cut
+  instead, or carry the warning itself.
 
 ## Rules that must always hold
 1. At every cut, the piece, the remainder and the saw loss add up exactly to the original length.
@@ -13,6 +16,8 @@ None.
 6. A plan passes only if it works on every branch, and every problem reported is on a real branch.
 7. A blank never runs short, whichever tests fail after its cut, and no shorter one would do, unless
    its stated minimum sets its length.
+8. With `--failed`, every cut in the list is on the named branch, in the order written.
+9. Unless it's refused, `--failed` changes nothing above the list, nor the exit code.
 
 ## Other rules
 - Size is just length. Pieces are cut across the bar, and never along it.
@@ -61,4 +66,17 @@ None.
 - The report has a line for every blank, in the order written, even if the plan has problems. It
   names the failures on the blank's own worst branch, from its cut onwards, with ties settled as for
   the bar. If the minimum is as long as the need or longer, it names the minimum instead.
-- "Worst branch" and the cutting list are the bar's, as if each blank's length had been written out.
+- "Worst branch" is the bar's, as if each blank's length had been written out. So is the cutting
+  list, unless `--failed` names a branch.
+
+### The results that really came
+- With `--failed`, the list has just the cuts that can be made. It leaves out a cut from a piece
+  that's too short, destroyed or not there. A piece that was too short for one cut has run out, so
+  its later cuts are left out too, even shorter ones. Its steel still counts in the closing line.
+- If cuts are left out, standard error gives their count and the first of them, after the report.
+  If that's all of the branch's cuts, the list is `No cuts.`
+- A `run` line is reached even if its piece is unsuitable or couldn't be cut.
+- A number is plain digits, with no sign or spaces. Leading zeros make no difference. 0, or a number
+  of any size past the plan's end, is a wrong number like any other.
+- If `--failed` is given more than once, all of its numbers count.
+- A plan that's refused is refused for its own mistake, before the numbers are compared with it.
