@@ -17,6 +17,8 @@ pub type Bench {
   pub readonly bar_length: Length,
   pub readonly saw_loss: Length = 0,
   pub readonly rows: List<Row> = [],
+  // The steps whose piece was unfit or wasn't there. A cut among them wasn't made, and has no row.
+  pub readonly troubled: List<Step> = [],
   // The bar comes first, and then the pieces in the order of their cuts.
   pub readonly pieces: List<Piece>,
   positions: Map<PieceId, Size>,
@@ -25,7 +27,7 @@ pub type Bench {
   claim @pieces.sum(piece => Mm(piece.length)) + @saw_loss == @bar_length
   claim @rows.sum(row => Mm(row.saw_loss)) == @saw_loss
 
-// The checker has to have passed the plan with this bar.
+// Goes on after a step that has a problem, as the checker does.
 pub fn carry_out(steps: [Step], bar_length: Length, saw: Length) -> Bench {
   claim result.bar_length == bar_length
 
@@ -36,20 +38,19 @@ pub fn carry_out(steps: [Step], bar_length: Length, saw: Length) -> Bench {
   }
 
   for step in steps {
-    bench.perform(step, saw) catch fault {
-      panic("the checker passed line {step.line}, which has the fault {fault}")
-    }
+    if not bench.perform(step, saw) { bench.troubled.push(step) }
   }
 
   bench
 }
 
-fn Bench.perform(edit self, step: Step, saw: Length) {
-  :use(id, work) = step.action else return
-  at = @positions.get(id) else panic("the checker passed a piece that isn't cut")
+// Returns false if the step's piece is unfit or isn't there.
+fn Bench.perform(edit self, step: Step, saw: Length) -> Bool {
+  :use(id, work) = step.action else return true
+  at = @positions.get(id) else return false
   match work {
     :cut(new_id, length) => {
-      cut = @pieces[at].cut(length, saw, step.line)
+      cut = @pieces[at].cut(length, saw, step.line) catch _ { return false }
       left = @pieces[at].length
       @rows.push(Row {
         line: step.line,
@@ -64,7 +65,9 @@ fn Bench.perform(edit self, step: Step, saw: Length) {
       @positions[new_id] = @pieces.size
       @pieces.push(cut.piece)
     }
-    :treat(treatment) => @pieces[at].treat(treatment)
-    :run(method) => if @pieces[at].undergo(method, step.line).first() is some(fault) { fail fault }
+    :treat(treatment) => @pieces[at].treat(treatment) catch _ { return false }
+    :run(method) => return @pieces[at].undergo(method, step.line).is_empty()
   }
+
+  true
 }

@@ -1,6 +1,7 @@
 import random
 import ./checker
-import ./model
+import ./model { Steel, Use }
+import ./named
 import ./parser
 import ./sizing
 
@@ -28,4 +29,38 @@ test "the worst branch of a plan that works is the model's, and needs all of the
   }
 
   expect compared >= 100
+}
+
+test "on any branch and with any bar, the model makes the same cuts and has the same problems" {
+  var cut_after_a_problem = 0
+  for seed in 0..3000 {
+    var rng = random.new(u64(seed))
+    sketch = model.random_sketch(edit rng)
+    parsed = parser.parse(sketch.text())
+    bar_length = Length(Mm(1 + rng.below(40)))
+    failing = sketch.random_failures(edit rng)
+    expected = sketch.follow(failing, bar_length)
+
+    given = failing.filter_map(line => named.Lines.read("{line}"))
+    bench = carry_out(named.branch(parsed, given).steps, bar_length, parsed.saw)
+    expect expected.cuts == bench.rows.map(
+      row => (
+        Use { line: row.line, piece: row.parent, new_piece: row.id },
+        Steel { length: row.piece.length, history: row.piece.history },
+        Mm(row.left),
+      )
+    )
+
+    // The model has no finding for a step whose piece couldn't be cut.
+    troubled = expected.reached.filter(use => {
+      expected.findings.any(((found, _)) => found == use)
+        or expected.pieces.get(use.piece) is some(none)
+    })
+
+    expect bench.troubled.map(step => step.line) == troubled.map(use => use.line)
+    expect bench.saw_loss == expected.sawdust
+    if troubled.any(use => bench.rows.any(row => row.line > use.line)) { cut_after_a_problem += 1 }
+  }
+
+  expect cut_after_a_problem >= 300
 }

@@ -53,6 +53,10 @@ fn review(text: Str, bar: PositiveLength?) -> (Exit, Text) {
   }
 
   bench = cutting.carry_out(worst.steps, bar_length, plan.saw)
+  if bench.troubled.first() is some(step) {
+    panic("the checker passed line {step.line}, which has a problem")
+  }
+
   (
     :works,
     if bench.rows.is_empty() { summary } else { "{summary}\n{reporter.cutting_list(bench)}" },

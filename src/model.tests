@@ -152,6 +152,8 @@ pub data Branch {
   failing: List<Int>,
   reached: List<Use> = [],
   findings: List<(Use, Trouble)> = [],
+  // Each cut that was made, with its new piece and what it left of the parent.
+  cuts: List<(Use, Steel, Mm)> = [],
   pieces: Map<Int, Steel?> = Map(),
   sawdust: Mm = 0,
 }
@@ -160,6 +162,17 @@ pub fn Sketch.every_branch(self, bar: Mm) -> List<Branch> {
   var choices: List<List<Int>> = [[]]
   for line in @test_lines() { choices = choices + choices.map(failing => failing + [line]) }
   choices.map(failing => @follow(failing, bar))
+}
+
+// Picks a branch, and returns the `run` lines that fail on it, in order.
+pub fn Sketch.random_failures(self, edit rng: random.Rng) -> List<Int> {
+  var failing = List<Int>()
+  for index, line in @lines {
+    if line is :run(_, _) and rng.below(2) == 0 { failing.push(101 + index) }
+  }
+
+  reached = @follow(failing, 0).reached
+  failing.filter(line => reached.any(use => use.line == line))
 }
 
 const no_steel: Trouble = :unfit(:spent(:used_up(0)))
@@ -217,6 +230,7 @@ fn Branch.perform(edit self, line: Line, use: Use, saw: Mm, length: Mm = 0) {
       behind = steel.length - length
       steel.length = if behind > saw { behind - saw } else { 0 }
       @sawdust += behind - steel.length
+      @cuts.push((use, Steel { length, history: steel.history }, steel.length))
       if behind <= saw { steel.spent = :unfit(:spent(:used_up(number))) }
     }
   }
