@@ -1,4 +1,4 @@
-// steelplan PLAN [--bar MM]
+// steelplan PLAN [--bar MM] [--failed LINES]
 import cli
 import io
 import system
@@ -6,6 +6,7 @@ import ./blanks
 import ./checker
 import ./cutting
 import ./length { PositiveLength }
+import ./named
 import ./parser
 import ./report { Reporter }
 import ./rules
@@ -14,10 +15,13 @@ import ./sizing
 // Checks a laboratory's test plan on every branch, and finds the shortest bar that covers them all.
 data Options {
   plan: cli.FileOrDash,
-  bar: PositiveLength?,  // check a bar of this length, in place of the plan's
+  bar: PositiveLength?,       // check a bar of this length, in place of the plan's
+  failed: List<named.Lines>,  // list the cuts when just these 'run' lines fail: 17,26 or none
 }
 
-Options is cli.Cli { plan as "PLAN", bar as "--bar MM" }
+Options is cli.Cli {
+  plan as "PLAN", bar as "--bar MM", failed as "--failed LINES"
+}
 
 table Exit     | code: u8 {
   works        | 0
@@ -26,7 +30,8 @@ table Exit     | code: u8 {
   lost_output  | 3
 }
 
-fn review(text: Str, bar: PositiveLength?) -> (Exit, Text) {
+// `failed` has an item for each use of that option.
+fn review(text: Str, bar: PositiveLength?, failed: [named.Lines]) -> (Exit, Text) {
   // The verdict is about the bar on the command line, or else the plan's, or else the shortest.
   claim if succeeds
       and parser.parse(text) returns written
@@ -47,20 +52,23 @@ fn review(text: Str, bar: PositiveLength?) -> (Exit, Text) {
   summary = report.summary(problems.size, shortest, given)
     + reporter.worst_branch(worst.failures())
     + blanks.explain(plan).map(blank => reporter.blank(blank)).join("")
-  if not problems.is_empty() {
-    listed = problems.map(problem => reporter.problem(problem)).join("")
-    return (:has_problems, "{listed}\n{summary}")
+  var output = problems.map(problem => reporter.problem(problem)).join("")
+  output.add(if problems.is_empty() { summary } else { "\n{summary}" })
+
+  if not failed.is_empty() {
+    branch = named.branch(plan, failed)
+    bench = cutting.carry_out(branch.steps, bar_length, plan.saw)
+    output.add("\n{reporter.cutting_list_when(branch.failures, bench)}")
+  } else if problems.is_empty() {
+    bench = cutting.carry_out(worst.steps, bar_length, plan.saw)
+    if bench.troubled.first() is some(step) {
+      panic("the checker passed line {step.line}, which has a problem")
+    }
+
+    if not bench.rows.is_empty() { output.add("\n{reporter.cutting_list(bench)}") }
   }
 
-  bench = cutting.carry_out(worst.steps, bar_length, plan.saw)
-  if bench.troubled.first() is some(step) {
-    panic("the checker passed line {step.line}, which has a problem")
-  }
-
-  (
-    :works,
-    if bench.rows.is_empty() { summary } else { "{summary}\n{reporter.cutting_list(bench)}" },
-  )
+  (if problems.is_empty() { :works } else { :has_problems }, output)
 }
 
 fn give_up(exit: Exit, message: Str) -> u8 {
@@ -69,7 +77,7 @@ fn give_up(exit: Exit, message: Str) -> u8 {
 
 fn main() -> u8 {
   // Once a review has found problems, or has failed, the command never exits with 0.
-  claim every review(_, _) returned reviewed { result != 0 or reviewed.0 is :works }
+  claim every review(_, _, _) returned reviewed { result != 0 or reviewed.0 is :works }
   claim if review failed _ { result == 2 }
 
   // Nor does it exit with 0 without a review, once it has been given a plan to check.
@@ -83,7 +91,7 @@ fn main() -> u8 {
   }
 
   text = bytes.utf8() else return give_up(:bad_input, "the plan isn't UTF-8 text")
-  (exit, output) = review(text, options.bar) catch e {
+  (exit, output) = review(text, options.bar, options.failed) catch e {
     return give_up(:bad_input, match e {
       parser.Invalid(invalid) => "line {invalid.line}: {invalid.message}"
       blanks.Unused(blank) => {
@@ -91,6 +99,9 @@ fn main() -> u8 {
           + "since no branch from here cuts from it or tests it"
       }
       sizing.TooLong(sum) => "line {sum.line}: the lengths add up to too much to count"
+      named.WrongLine(wrong) => {
+        "--failed: line {wrong.number} isn't a 'run' line that this branch reaches"
+      }
     })
   }
 

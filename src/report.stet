@@ -70,6 +70,12 @@ pub fn Reporter.blank(self, blank: Explained) -> Text {
   "Blank {@names[blank.piece]} at line {blank.line}: {show(blank.length)}, {reason}.\n"
 }
 
+pub fn Reporter.cutting_list_when(self, failures: [Outcome], bench: Bench) -> Text {
+  results = if failures.is_empty() { "every test passes" } else { @route(failures) }
+  cuts = if bench.rows.is_empty() { "No cuts.\n" } else { @cutting_list(bench) }
+  "Cutting list when {results}:\n{cuts}"
+}
+
 pub fn Reporter.cutting_list(self, bench: Bench) -> Text {
   var rows: List<List<Text>> = [["Line", "Piece", "From", "Length", "Saw", "Left", "Condition"]]
   for row in bench.rows {
