@@ -30,14 +30,16 @@ table Exit     | code: u8 {
   lost_output  | 3
 }
 
+data Reviewed { exit: Exit, output: Text, warning: Text? }
+
 // `failed` has an item for each use of that option.
-fn review(text: Str, bar: PositiveLength?, failed: [named.Lines]) -> (Exit, Text) {
+fn review(text: Str, bar: PositiveLength?, failed: [named.Lines]) -> Reviewed {
   // The verdict is about the bar on the command line, or else the plan's, or else the shortest.
   claim if succeeds
       and parser.parse(text) returns written
       and blanks.sized(written) returns parsed
       and sizing.shortest_bar(parsed) returns least {
-    (result.0 is :works)
+    (result.exit is :works)
       == rules.works_on_every_branch(parsed, bar else parsed.bar_length else least)
   }
 
@@ -55,10 +57,12 @@ fn review(text: Str, bar: PositiveLength?, failed: [named.Lines]) -> (Exit, Text
   var output = problems.map(problem => reporter.problem(problem)).join("")
   output.add(if problems.is_empty() { summary } else { "\n{summary}" })
 
+  var warning: Text? = none
   if not failed.is_empty() {
     branch = named.branch(plan, failed)
     bench = cutting.carry_out(branch.steps, bar_length, plan.saw)
     output.add("\n{reporter.cutting_list_when(branch.failures, bench)}")
+    warning = reporter.cuts_left_out(bench)
   } else if problems.is_empty() {
     bench = cutting.carry_out(worst.steps, bar_length, plan.saw)
     if bench.troubled.first() is some(step) {
@@ -68,16 +72,16 @@ fn review(text: Str, bar: PositiveLength?, failed: [named.Lines]) -> (Exit, Text
     if not bench.rows.is_empty() { output.add("\n{reporter.cutting_list(bench)}") }
   }
 
-  (if problems.is_empty() { :works } else { :has_problems }, output)
+  Reviewed { exit: if problems.is_empty() { :works } else { :has_problems }, output, warning }
 }
 
-fn give_up(exit: Exit, message: Str) -> u8 {
+fn exit_saying(exit: Exit, message: Str) -> u8 {
   io.report(exit.code, "steelplan: {system.unquoted_line(message)}")
 }
 
 fn main() -> u8 {
   // Once a review has found problems, or has failed, the command never exits with 0.
-  claim every review(_, _, _) returned reviewed { result != 0 or reviewed.0 is :works }
+  claim every review(_, _, _) returned reviewed { result != 0 or reviewed.exit is :works }
   claim if review failed _ { result == 2 }
 
   // Nor does it exit with 0 without a review, once it has been given a plan to check.
@@ -87,12 +91,12 @@ fn main() -> u8 {
 
   options = cli.read<Options>("steelplan") catch e { return cli.report(e) }
   bytes = io.reader_or_stdin(options.plan.path()).read_all() catch e {
-    return give_up(:bad_input, "{e}")
+    return exit_saying(:bad_input, "{e}")
   }
 
-  text = bytes.utf8() else return give_up(:bad_input, "the plan isn't UTF-8 text")
-  (exit, output) = review(text, options.bar, options.failed) catch e {
-    return give_up(:bad_input, match e {
+  text = bytes.utf8() else return exit_saying(:bad_input, "the plan isn't UTF-8 text")
+  Reviewed { exit, output, warning } = review(text, options.bar, options.failed) catch e {
+    return exit_saying(:bad_input, match e {
       parser.Invalid(invalid) => "line {invalid.line}: {invalid.message}"
       blanks.Unused(blank) => {
         "line {blank.line}: can't tell how long '{blank.name}' has to be, "
@@ -106,8 +110,8 @@ fn main() -> u8 {
   }
 
   io.with_stdout(add => add(output)) catch e {
-    return give_up(:lost_output, "the output is incomplete: {e}")
+    return exit_saying(:lost_output, "the output is incomplete: {e}")
   }
 
-  exit.code
+  if warning is some(message) { exit_saying(exit, message) } else { exit.code }
 }

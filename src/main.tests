@@ -213,7 +213,7 @@ test "a damaged plan is checked or refused, with no panic or hang" (damages: Lis
 
   text = lines.join("\n").utf8_lossy()
   _ = tasks.isolated(limits: tasks.Limits { cpu: :total(5s), memory: 1 << 28 }, () => {
-    (review(text, none, []).1.size catch parser.Invalid(_) { 0 }) catch blanks.Unused(_) { 0 }
+    (review(text, none, []).output.size catch parser.Invalid(_) { 0 }) catch blanks.Unused(_) { 0 }
   })
 }
 
@@ -629,6 +629,40 @@ test "--failed gives a list when the bar is too short for another branch" with s
   })
 }
 
+test "--failed leaves out the cuts that its own branch can't make, and says so" with scenarios {
+  steps = [
+    "cut 100 mm from b as x, k; run pull on x; if failed",
+    "cut 20 mm from x as reused; cut 101 mm from k as long; cut 10 mm from k as short",
+    "cut 5 mm from long as orphan; run scan on long; if failed; cut 30 mm from b as y; end; end",
+  ]
+  expected = """
+    Cutting list when pull fails at line 102, and scan fails at line 108:
+    Line  Piece  From  Length   Saw    Left  Condition
+     101  x      b     100 mm  3 mm  133 mm  untreated
+     101  k      b     100 mm  3 mm   30 mm  untreated
+     110  y      b      30 mm  0 mm    0 mm  untreated
+
+    236 mm = 230 mm in pieces + 6 mm lost to the saw + 0 mm left of the bar
+
+    """
+  with_tool(() => {
+    write_file("plan", sample(steps.join(";")))
+    partial = run_command("plan --failed 102,108")
+    expect partial.exit_code == 1 and partial.stdout.ends_with(expected)
+    expect partial.stderr
+      == "steelplan: the list leaves out 4 cuts that can't be made on this branch, "
+        + "starting with reused at line 104\n"
+
+    empty = run_command("plan --bar 99 --failed none")
+    expect empty.exit_code == 1 and empty.stdout.ends_with("every test passes:\nNo cuts.\n")
+    expect empty.stderr.contains("leaves out 2 cuts")
+
+    // An unsuitable specimen is a problem, but it costs no cut.
+    whole = run_command("- --failed 102", input: sample("cut 90 mm from b as x; run pull on x"))
+    expect whole.exit_code == 1 and whole.stderr == ""
+  })
+}
+
 test "--failed may name a test with no 'if failed', or a branch with no cuts" with scenarios {
   text = """
     saw 1.5 mm
@@ -703,11 +737,13 @@ test "--failed changes nothing above the list, nor the exit code" {
     bar = PositiveLength.of(Mm(rng.below(60)))
     given = sketch.random_failures(edit rng).map(line => "{line}") + ["none"]
 
-    (plain_exit, plain) = review(sketch.text(), bar, [])
-    (exit, output) = review(sketch.text(), bar, given.filter_map(text => named.Lines.read(text)))
-    expect exit == plain_exit
-    expect output.starts_with(plain.cut_text("\nLine  Piece").0 + "\nCutting list when ")
-    if exit is :works { working += 1 } else { failing += 1 }
+    plain = review(sketch.text(), bar, [])
+    picked = review(sketch.text(), bar, given.filter_map(text => named.Lines.read(text)))
+    expect picked.exit == plain.exit and plain.warning is none
+    expect picked.output.starts_with(
+      plain.output.cut_text("\nLine  Piece").0 + "\nCutting list when "
+    )
+    if plain.exit is :works { working += 1 } else { failing += 1 }
   }
 
   expect working >= 100 and failing >= 100

@@ -96,6 +96,17 @@ pub fn Reporter.cutting_list(self, bench: Bench) -> Text {
     + " + {show(bench.pieces[0].length)} left of the bar\n"
 }
 
+// The problems in the report may name other branches, so they don't show that a list is incomplete.
+pub fn Reporter.cuts_left_out(self, bench: Bench) -> Text? {
+  cuts = bench.troubled.filter_map(step => {
+    if step.action is :use(_, :cut(piece, _)) { some((piece, step.line)) } else { none }
+  })
+
+  (piece, line) = try cuts.first()
+  "the list leaves out {cuts.size.with_noun("cut", "cuts")} that can't be made on this branch, "
+    + "starting with {@names[piece]} at line {line}"
+}
+
 fn condition(history: History) -> Text {
   if history.is_empty() { "untreated" } else { history.join(" then ") }
 }

@@ -48,10 +48,15 @@ expect_run() {
   fi
 }
 
+# The numbers of all the plan's `run` lines that have an `if failed`.
+every_failure() { awk '/^if failed/ { printf "%s%d", comma, NR - 1; comma = "," }' plan; }
+
 # Each round takes 36 mm and i/1000 more, and the last piece saves a saw's width.
 write_plan 10000 flat
 expect_run 0 "Shortest bar: 409992 mm."
 expect_run 1 "The plan has 1 problem." --bar 409991.999
+expect_run 0 "409992 mm = 349995 mm in pieces" --failed "$(every_failure)"
+expect_run 1 "29.998 mm left of the bar" --bar 409991.999 --failed "$(every_failure)"
 
 write_plan 500 nested
 expect_run 0 "Shortest bar: 18121.75 mm."
@@ -70,3 +75,4 @@ expect_run 1 "Blank k999 at line 8001: 113 mm, needed when t fails at line 8004.
 write_blanks 1000 nested
 expect_run 0 "Blank k0 at line 9: 115997 mm, needed when t fails at line 12."
 expect_run 0 "Blank k999 at line 7002: 113 mm, needed when t fails at line 7005."
+expect_run 0 "115997 mm = 110000 mm in pieces" --failed "$(every_failure)"
