@@ -61,7 +61,7 @@ fn review(text: Str, bar: PositiveLength?, failed: [named.Lines]) -> Reviewed {
   if not failed.is_empty() {
     branch = named.branch(plan, failed)
     bench = cutting.carry_out(branch.steps, bar_length, plan.saw)
-    output.add("\n{reporter.cutting_list_when(branch.failures, bench)}")
+    output.add("\n{reporter.cutting_list_when(branch.failures(), bench)}")
     warning = reporter.cuts_left_out(bench)
   } else if problems.is_empty() {
     bench = cutting.carry_out(worst.steps, bar_length, plan.saw)

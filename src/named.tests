@@ -54,7 +54,7 @@ test "the branch is the model's, or else the lowest wrong number is" {
       accepted += 1
       found = branch(parsed, given)
       expect found.steps.map(step => step.line) == reached
-      expect found.failures.map(outcome => outcome.test_line)
+      expect found.failures().map(outcome => outcome.test_line)
         == Set.of(reached).keys().filter(line => failing.has(line))
     }
   }

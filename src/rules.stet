@@ -78,6 +78,22 @@ pub spec fn follow(of: Plan, at: Int, depth: Int, outcomes: [Outcome], done: [St
   }
 }
 
+// The outcomes from `at` on, if the tests on the `failing` lines fail and every other test passes.
+pub spec fn outcomes_when(of: Plan, at: Int, depth: Int, failing: Set<Int>) -> [Outcome] {
+  decreases max(of.steps.size - at, 0)
+
+  step = of.steps.get(at) else return []
+  match step.action {
+    :stop if depth == 0 => []
+    :if_failed(test_line) if depth == 0 => {
+      failed = failing.has(test_line)
+      [Outcome { test_line, failed }]
+        + outcomes_when(of, at + 1, if failed { 0 } else { 1 }, failing)
+    }
+    else => outcomes_when(of, at + 1, depth_after(step.action, depth), failing)
+  }
+}
+
 // How a piece is after these steps, if the bar began with this length.
 pub spec fn steel_after(steps: [Step], saw: Mm, bar: Mm, piece: Int) -> Steel {
   last = steps.last() else return if piece == plan.bar { :usable(bar, []) } else { :not_cut }
