@@ -1,7 +1,11 @@
 // Carries out one branch of a plan, to list its cuts and account for all of the bar.
+part proofs/cutting
+
+import ./cases { State }
 import ./length { Length, Mm }
 import ./piece { Piece }
-import ./plan { PieceId, Step }
+import ./plan { PieceId, Step, are_pieces_apart }
+import ./rules { Made, cuts_made }
 
 // `left` is what remains of the parent after the cut.
 pub data Row {
@@ -11,6 +15,10 @@ pub data Row {
   piece: Piece,
   saw_loss: Length,
   left: Length,
+}
+
+pub spec fn Row.made(self) -> Made {
+  Made { line: @line, piece: @id, parent: @parent, steel: :usable(@piece.length, @piece.history) }
 }
 
 pub type Bench {
@@ -29,7 +37,12 @@ pub type Bench {
 
 // Goes on after a step that has a problem, as the checker does.
 pub fn carry_out(steps: [Step], bar_length: Length, saw: Length) -> Bench {
+  spec are_apart = any count: Int { are_pieces_apart(steps, count) }
+
   claim result.bar_length == bar_length
+  claim if are_apart {
+    result.rows.map(row => row.made()) == cuts_made(steps, saw, bar_length)
+  }
 
   var bench = Bench {
     bar_length,
@@ -37,7 +50,19 @@ pub fn carry_out(steps: [Step], bar_length: Length, saw: Length) -> Bench {
     positions: Map.of_pairs([(plan.bar, 0)]),
   }
 
-  for step in steps {
+  for at, step in steps {
+    invariant bench.bar_length == bar_length
+    invariant if are_apart { bench.has_done(steps[..at], saw) }
+    invariant if are_apart {
+      bench.rows.map(row => row.made()) == cuts_made(steps[..at], saw, bar_length)
+    }
+
+    invariant every id, _ in bench.positions {
+      id == plan.bar or any earlier in 0..at { steps[earlier].mentions(id) }
+    }
+
+    prove steps[..at + 1][..at] == steps[..at]
+    prove if are_apart and step.action is :use(_, :cut(id, _)) { not bench.positions.has(id) }
     if not bench.perform(step, saw) { bench.troubled.push(step) }
   }
 

@@ -107,6 +107,19 @@ pub spec fn steel_after(steps: [Step], saw: Mm, bar: Mm, piece: Int) -> Steel {
   }
 }
 
+// A cut that was made, with the new piece as it was then.
+pub spec data Made { line: Int, piece: Int, parent: Int, steel: Steel }
+
+// The cuts among these steps that can be made, in order.
+pub spec fn cuts_made(steps: [Step], saw: Mm, bar: Mm) -> [Made] {
+  last = steps.last() else return []
+  earlier = steps[..steps.size - 1]
+  before = cuts_made(earlier, saw, bar)
+  :use(parent, :cut(piece, wanted)) = last.action else return before
+  steel = offcut(steel_after(earlier, saw, bar, parent), wanted)
+  if steel is :lost { before } else { before + [Made { line: last.line, piece, parent, steel }] }
+}
+
 // A kind of trouble that a line has with the piece that it's given.
 pub spec data Issue { line: Int, piece: Int, kind: Kind }
 
