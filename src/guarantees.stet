@@ -5,10 +5,12 @@ part proofs/guarantees
 import ./blanks
 import ./cases { Kind, kind_of }
 import ./checker
-import ./length { Mm, PositiveLength }
+import ./cutting
+import ./length { Length, Mm, PositiveLength }
+import ./named
 import ./plan { Outcome, PieceId, Plan, Step, are_pieces_apart, depth_after }
 import ./proofs/apart
-import ./rules { Issue, Results, follow, meets, steel_after, steps_taken }
+import ./rules { Issue, Made, Results, follow, meets, steel_after, steps_taken }
 import ./sizing { Stock }
 
 // Nothing after a destructive test cuts, treats or tests its specimen, or makes another by its
@@ -177,4 +179,43 @@ pub proof fn no_shorter_blank_will_do(written: Plan, at: Size, shorter: Positive
       and sizing.worst_branch(of, Stock { piece, start: at + 1 }) returns worst {
     shorter >= length or (length == least and rules.runs_out(worst.steps, of.saw, piece, shorter))
   }
+}
+
+// The list for a named branch, whether or not the plan passes.
+pub proof fn named_list_can_be_followed(of: Plan, bar: Length, given: [named.Lines]) {
+  claim if named.branch(of, given) returns branch
+      and cutting.carry_out(branch.steps, bar, of.saw) returns bench {
+    listed = bench.rows.map(row => row.made())
+    listed == rules.cuts_made(branch.steps, of.saw, bar)
+      and is_safe_list(listed, branch.steps, of.saw, bar)
+  }
+
+  if named.branch(of, given) returns branch {
+    apart.on_every_branch(of, rules.outcomes_when(of, 0, 0, branch.failing))
+    cuts_made_are_safe(branch.steps, of.saw, bar, of.names.size)
+  }
+}
+
+// Each cut is one of the steps, and no test before it has destroyed its parent. None is missing,
+// unless these very steps have an issue.
+spec fn is_safe_list(listed: [Made], steps: [Step], saw: Mm, bar: Mm) -> Bool {
+  (every made in listed {
+    any at in 0..steps.size { is_cut_safely(made, steps, at) }
+  })
+    and if is_clear(steps, saw, bar) {
+      listed.size == steps.count(step => step.action is :use(_, :cut(_, _)))
+    }
+}
+
+spec fn is_cut_safely(made: Made, steps: [Step], at: Int) -> Bool {
+  steps.get(at) is some(step)
+    and step.line == made.line
+    and step.action is :use(parent, :cut(piece, _))
+    and parent == made.parent
+    and piece == made.piece
+    and every earlier in 0..at { not destroys(steps[earlier], parent) }
+}
+
+spec fn destroys(step: Step, piece: Int) -> Bool {
+  step.action is :use(used, :run(method)) and used == piece and method.effect is :destroys
 }

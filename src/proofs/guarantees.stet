@@ -149,3 +149,38 @@ proof fn blank_lasts(
     }
   }
 }
+
+proof fn cuts_made_are_safe(steps: [Step], saw: Mm, bar: Mm, count: Int) {
+  require are_pieces_apart(steps, count)
+  claim is_safe_list(rules.cuts_made(steps, saw, bar), steps, saw, bar)
+
+  if steps.last() is some(last) {
+    earlier = steps[..steps.size - 1]
+    cuts_made_are_safe(earlier, saw, bar, count)
+    prove steps == earlier + [last]
+    prove every made in rules.cuts_made(earlier, saw, bar) {
+      every at in 0..earlier.size {
+        if is_cut_safely(made, earlier, at) { is_cut_safely(made, steps, at) }
+      }
+    }
+
+    if is_clear(steps, saw, bar) { none_is_lost(steps, saw, bar) }
+    if last.action is :use(parent, :cut(piece, _)) {
+      usable_was_never_destroyed(earlier, saw, bar, parent, count)
+      steel = steel_after(steps, saw, bar, piece)
+      prove steel is :lost
+        or is_cut_safely(Made { line: last.line, piece, parent, steel }, steps, earlier.size)
+    }
+  }
+}
+
+proof fn usable_was_never_destroyed(steps: [Step], saw: Mm, bar: Mm, piece: Int, count: Int) {
+  require are_pieces_apart(steps, count)
+  claim if steel_after(steps, saw, bar, piece) is :usable(_, _) {
+    every step in steps { not destroys(step, piece) }
+  }
+
+  if steps.size > 0 {
+    usable_was_never_destroyed(steps[..steps.size - 1], saw, bar, piece, count)
+  }
+}
