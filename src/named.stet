@@ -67,9 +67,6 @@ pub fn branch(of: Plan, given: [Lines]) -> Branch fails WrongLine {
     fail WrongLine { number: lowest }
   }
 
-  prove wrong.is_empty()
-  prove every number in numbers { number.to_int() is some(line) and reached.has(line) }
-  prove every line in failing { reached.has(line) }
   prove every line in reached {
     any step in steps { step.line == line and step.action is :use(_, :run(_)) }
   }

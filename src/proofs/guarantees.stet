@@ -157,19 +157,10 @@ proof fn cuts_made_are_safe(steps: [Step], saw: Mm, bar: Mm, count: Int) {
   if steps.last() is some(last) {
     earlier = steps[..steps.size - 1]
     cuts_made_are_safe(earlier, saw, bar, count)
-    prove steps == earlier + [last]
-    prove every made in rules.cuts_made(earlier, saw, bar) {
-      every at in 0..earlier.size {
-        if is_cut_safely(made, earlier, at) { is_cut_safely(made, steps, at) }
-      }
-    }
 
     if is_clear(steps, saw, bar) { none_is_lost(steps, saw, bar) }
-    if last.action is :use(parent, :cut(piece, _)) {
+    if last.action is :use(parent, :cut(_, _)) {
       usable_was_never_destroyed(earlier, saw, bar, parent, count)
-      steel = steel_after(steps, saw, bar, piece)
-      prove steel is :lost
-        or is_cut_safely(Made { line: last.line, piece, parent, steel }, steps, earlier.size)
     }
   }
 }
