@@ -9,6 +9,7 @@ each blank has to be.
     tmp/main examples/acceptance.plan              # works, so it prints a cutting list
     tmp/main examples/acceptance.plan --bar 850    # would a shorter bar do?
     tmp/main examples/blanks.plan                  # how long does each blank have to be?
+    tmp/main examples/blanks.plan --failed 23      # what do I cut, now that line 23 has failed?
     tmp/main examples/mistakes.plan
 
 The last of those prints:
@@ -27,6 +28,24 @@ The last of those prints:
 Give `-` to read the plan from standard input. The exit code is 0 if the plan works on every branch,
 1 if it has problems, 2 if it or the command line can't be read, and 3 if the output was lost.
 A closed pipe ends it with 141, as usual.
+
+## The cutting list for the results that really came
+The usual cutting list is for the bar's worst branch, and only for a plan that works. For another
+branch, give `--failed` the numbers of the `run` lines that failed, as in `--failed 23,32`, or give
+`--failed none`. Every other test passes. Order and repeats make no difference, and a `run` line
+with no `if failed` may be given too.
+
+The rest of the report and the exit code stay the same. The list is for the bar that was checked,
+and blanks keep their lengths. It comes under a heading, and is `No cuts.` if there are none:
+
+    Cutting list when tensile fails at line 23, and charpy fails at line 32:
+
+It's printed even if the plan has problems, since a bar that's too short for the worst branch may do
+for yours. If your own branch has cuts that can't be made, the list leaves them out, and a line on
+standard error says so.
+
+Each number has to be that of a `run` line which the branch reaches. Otherwise there's no report,
+the lowest wrong number is named on standard error, and the exit code is 2.
 
 ## Writing a plan
 Declarations come first, and then steps, one to a line. `# ` starts a comment, so a name can't have
@@ -92,6 +111,8 @@ That coupon is 366 mm long. The report has a line for each blank, as these for e
     Blank strip at line 29: 345 mm, needed when charpy fails at line 32.
 
 "Worst branch" and the cutting list are still the bar's, so they may not show a blank's retests.
+Use `--failed` to list those.
+
 If no branch from an `enough` blank's cut either cuts from it or tests it, the plan is refused with
 exit code 2. Use `at least` for a spare.
 
@@ -122,6 +143,13 @@ For every plan and every bar:
   short on it.
 - A test fails on the worst branch only if passing it there would always do with a shorter bar.
 
+For every `--failed` that's accepted, whether or not the plan passes:
+- The verdict is the same as without it.
+- The branch is the one on which just the given lines fail, and each is a `run` line that it reaches.
+- The list has just the cuts that can be made on that branch, in order, each with its line, parent,
+  length and condition. None is from a destroyed specimen.
+- If that branch has no problem of its own, none of its cuts is left out.
+
 For every piece and every length:
 - At a cut, the piece, the remainder and the saw loss add up exactly to the original length. The
   same holds for the whole bar, over all the cuts of the cutting list.
@@ -138,7 +166,10 @@ For every piece and every length:
 - Which plans are refused for an unused blank, and that the report gives each blank in order, with
   its length and its own worst branch or minimum. These are compared with a model that tries lengths
   on every branch.
-- That the cutting list has the worst branch's cuts. It's compared with the same model.
+- That the cutting list has the worst branch's cuts. It's compared with the same model, and so are
+  the Saw and Left columns of a named branch's list.
+- That `--failed` accepts every right set of numbers, names the lowest wrong one, changes no text
+  above the list, and warns of cuts that are left out.
 - Reading plans and the command line, refusing lengths whose sum overflows, the words and figures
   that are printed, and which exit code each outcome gets.
 - That the program doesn't panic or hang. The proofs are about the runs that finish.
@@ -147,6 +178,7 @@ For every piece and every length:
 | Plan | Time |
 |-|-|
 | 10,000 retests in a row that only cut and test | under a second |
+| The same, with `--failed` naming all 10,000 | under a second |
 | 1,000 in a row that each also treat the bar, with two treatments in turn | under a second |
 | 10,000 of those | 20 to 30 seconds |
 | 2,000 retests, each inside the last | under a second |
@@ -157,4 +189,5 @@ For every piece and every length:
 ## What's checked at run time
 - The checker panics if the steps that were read include one that no branch reaches, or an `else` or
   `end` that's out of place. The reader refuses such plans first.
-- Before a cutting list is printed, its branch is carried out again, which checks each step.
+- Before the worst branch's cutting list is printed, that branch is carried out again, which checks
+  each step.
