@@ -169,7 +169,8 @@ For every piece and every length:
 - That the cutting list has the worst branch's cuts. It's compared with the same model, and so are
   the Saw and Left columns of a named branch's list.
 - That `--failed` accepts every right set of numbers, names the lowest wrong one, changes no text
-  above the list, and warns of cuts that are left out.
+  above the list, and warns of cuts that are left out. Also that the command prints the list for the
+  named branch and the checked bar, and not for others.
 - Reading plans and the command line, refusing lengths whose sum overflows, the words and figures
   that are printed, and which exit code each outcome gets.
 - That the program doesn't panic or hang. The proofs are about the runs that finish.
