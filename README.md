@@ -117,42 +117,53 @@ If no branch from an `enough` blank's cut either cuts from it or tests it, the p
 exit code 2. Use `at least` for a spare.
 
 ## What's proved
-The proofs start from the plan as it was read, and end before the report is put into words.
-src/rules.stet says what a branch is and what each step does, and src/guarantees.stet says what
-can't happen in a plan that passes.
+The proofs cover the answers that are worked out once a plan and its options have been read and
+accepted. Reading those, handing them to the checker, deciding what to refuse, and printing the
+answers are only tested. src/rules.stet says what a branch is and what each step does, and
+src/guarantees.stet says what can't happen in a plan that passes.
 
-For every plan whose blanks are given lengths:
-- No branch runs short of a blank, whatever the bar, and no blank is below its stated minimum.
-- Unless that minimum sets its length, any shorter blank runs short on the blank's worst branch,
-  which is a real branch from its cut. A test fails there only if passing would always do with less.
-- Nothing else in the plan changes. The rest of this section is about the plan with those lengths.
+A piece is *spent* once it's destroyed, used up, or found too short for a cut. In that last case it
+still has steel, but nothing more is cut from it, even a shorter piece that would fit.
 
-For every plan and every bar:
+Blanks:
+- Once a blank has been cut, it never runs short, on any branch. Its parent may still be too short
+  to cut it from, which is reported as a problem.
+- No blank is shorter than its stated minimum.
+- Unless that minimum sets its length, any shorter blank runs short on the blank's worst branch.
+- Working out the blanks' lengths changes nothing else in the plan. The rules below are about the
+  plan with those lengths.
+
+The verdict and the problems, for any bar:
 - A plan passes if and only if it works on every branch. When it's asked to check a plan, the command
-  exits with 0 only if it has checked it, and it passed.
+  exits with 0 only after a check that passed.
 - A line is reported for a piece and a kind of problem if and only if some branch has that problem.
-  The kinds are not cut, destroyed, too little steel, too long, and in the wrong condition. If a cut
-  can't be made, that's the problem, and its piece's later steps aren't checked on that branch.
+  The kinds are "not cut", "destroyed", "too little steel", "too long" and "wrong condition". If a
+  cut can't be made, that's the problem, and the missing piece's steps aren't checked on that branch.
 - On every branch of a plan that passes:
-  - No step cuts, treats or tests a destroyed specimen, and no cut makes another in its place.
+  - No step cuts, treats or tests a destroyed specimen, or cuts a new piece under its name.
   - A piece has the treatments that its parent had at the cut, and then just its own.
   - Each test gets a piece with a length and a condition that it accepts.
-- With the shortest bar or a longer one, no branch runs short of the bar itself, and the checker
-  never says so. A longer bar can't mend other problems, such as a piece that's cut too short.
-- No plan passes with a shorter bar. The worst branch is a real branch, and any shorter bar runs
-  short on it.
-- A test fails on the worst branch only if passing it there would always do with a shorter bar.
 
-For every `--failed` that's accepted, whether or not the plan passes:
+The shortest bar and the worst branch:
+- With the shortest bar or a longer one, the bar itself never runs short, on any branch, and no
+  problem says that it does. The plan may still have other problems, such as a piece that's cut too
+  short.
+- Any shorter bar runs short on the worst branch, so the plan doesn't pass with it.
+- A worst branch, the bar's or a blank's, is a real branch. A test fails on it only if every branch
+  that passes that test instead, after the same earlier results, needs less of that bar or blank.
+
+With `--failed`, whether or not the plan passes:
 - The verdict is the same as without it.
 - The branch is the one on which just the given lines fail, and each is a `run` line that it reaches.
-- The list has just the cuts that can be made on that branch, in order, each with its line, parent,
-  length and condition. None is from a destroyed specimen.
-- If that branch has no problem of its own, none of its cuts is left out.
+- The list has just that branch's cuts, in order, each with its line, parent, length and condition.
+  A cut is left out if and only if its parent is too short, spent or not there. So none is from a
+  destroyed specimen.
+- If that branch has no problem of its own, none of its cuts is left out. But a whole list doesn't
+  show that the branch works, since a piece in it may not suit its test.
 
-For every piece and every length:
+Each cut, treatment and test:
 - At a cut, the piece, the remainder and the saw loss add up exactly to the original length. The
-  same holds for the whole bar, over all the cuts of the cutting list.
+  same holds for the whole bar, once all the cuts of a cutting list have been made.
 - A piece starts with exactly the treatments that its parent had at the cut, and never loses one.
 - A destructive test leaves its piece spent, and every cut, treatment or test of a spent piece is
   refused and changes nothing.
