@@ -74,3 +74,69 @@ You've already accepted these, and they still happen:
   reported once for each cut, as line 46 is three times in the run of item 2.
 - 10,000 retests that each treat the bar took 39 s and 9 GB of memory, and printed 800 MB. README.md
   gives 20 to 30 seconds. No laboratory would have such a plan, and 1,000 took 0.3 s.
+
+## 2027-01-08, second review, at 800d02f
+**No bug found.** The program is the same as in the review above, so this one looked elsewhere.
+
+### What was tried
+- Typing slips: 266,000 copies of the example plans, each with one to three lines, words or
+  characters dropped, added, changed or moved. A separate reader and model refused the same 228,000,
+  and agreed with the program's answers for the rest.
+- The wording of problems: 187,000 plans with up to nine retests crowded onto one bar, with short
+  lengths and several cuts to a line. Nearly all had problems. Each quoted length, history and
+  earlier line was right on every branch that fits its "when" and reaches its line.
+- For every one of those plans that was accepted, its "Worst branch" was handed back to `--failed`.
+  That branch needed the whole shortest bar, and gave the usual list wherever there was one.
+- How a plan gets in and out: named pipes, `/dev/stdin`, a writer or reader that stalls for 12 s,
+  non-blocking pipes, odd file names, and standard error full or closed.
+- About 65 command lines, mostly ways to write `--bar` and `--failed`. Also 300-letter, wide and
+  right-to-left names in the cutting list, the 16 given cases, and README.md's sample report.
+- Nine more shapes of large plan, at three sizes each, such as 200,000 pieces on a line, long `else`
+  chains, and a batch that's treated again at each retest.
+
+### For the owner to decide
+These are new. None breaks a written rule, but each could hurt a user. The worst come first. Each
+plan starts with these seven lines:
+
+    saw 3 mm
+    bar b
+    test t
+      length at least 100 mm
+      condition any
+      destroys
+    end
+
+1. **A forgotten inner `end` is blamed on the outer `if failed`, and the obvious mend changes the
+   plan.** The `if failed` at line 13 below lacks its `end`, but the message is "line 10: this 'if
+   failed' has no 'end'". Add one at the bottom, and the plan "works on every branch". Indentation is
+   ignored, so `z` is now cut and tested only when line 9 fails, and `--failed none` lists just `x`.
+
+       cut 100 mm from b as x
+       run t on x
+       if failed
+         cut 100 mm from b as y
+         run t on y
+         if failed
+           stop
+       end
+       cut 100 mm from b as z
+       run t on z
+
+2. **Steel that a test has destroyed is called "left of the bar".** With `--bar 400`, the list below
+   closes with "297 mm left of the bar", though line 10 destroys all 297 mm. The sum is right, but
+   someone could count on that steel for another test.
+
+       cut 100 mm from b as x
+       run t on x
+       run t on b
+
+3. **A point that's meant to mark thousands is read as a decimal point.** With `--bar 500`,
+   `cut at least 1.200 mm from b as spare` passes, and keeps a spare of 1.2 mm. The report does show
+   "1.2 mm". `1,200` is refused.
+
+### Also seen
+- If `--bar` is given twice, the last one counts, without a word. It also takes `1e3` and `+900`,
+  which a plan doesn't. Neither README.md nor NOTES.md says so.
+- A test with 256 accepted conditions, on a bar that can be in any of them, took 41 s and 4.8 GB
+  for 2,000 retests, and 0.6 s for 100. No laboratory would have such a plan. Every other large run
+  took under 10 s.
