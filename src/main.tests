@@ -748,3 +748,16 @@ test "--failed changes nothing above the list, nor the exit code" {
 
   expect working >= 100 and failing >= 100
 }
+
+test "a '#' hides neither the bar's length nor a line's other pieces" with scenarios {
+  (text, line) = each(
+    ("saw 3 mm;bar heat #A471 150 mm;cut 100 mm from heat as x, y", 2),
+    ("saw 3 mm;bar heat # 4471 150 mm;cut 100 mm from heat as x, y", 2),
+    ("saw 3 mm;bar b 150 mm;cut 100 mm from b as s #A, s #B, s #C", 3),
+  )
+  with_tool(() => {
+    refused = run_plan("-", text)
+    expect refused.exit_code == 2 and refused.stdout == ""
+    expect refused.stderr.starts_with("steelplan: line {line}: ")
+  })
+}
