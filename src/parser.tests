@@ -82,13 +82,24 @@ test "however a line labels its pieces, each is cut or the line is refused" {
   mark = Char(u8(each(33..127)))
   if mark == ',' { return }  // This is what separates the pieces.
 
-  label = each("{mark}1", " {mark}1", "{mark}a", "{mark}ä", "{mark}", "-{mark}{mark}1")
+  label = each("", " ", "\t", "-") + "{mark}" + each("", "1", "a", "A", "ä", "-1", "{mark}1")
   parsed = parse(sample("") + "cut 100 mm from b as x{label}, y{label}, z{label}") catch e {
     expect e.line == 101
     return
   }
 
   expect parsed.names == ["b", "x{label}", "y{label}", "z{label}"] and parsed.steps.size == 3
+}
+
+test "however a bar is numbered, its length is read or the line is refused" {
+  mark = Char(u8(each(33..127)))
+  label = each("", " ") + "{mark}" + each("", " ") + each("", "4471", "A471", "A")
+  parsed = parse("saw 3 mm\nbar heat{label} 150 mm\nstop") catch e {
+    expect e.line == 2
+    return
+  }
+
+  expect parsed.bar_length == 150
 }
 
 test "a comment on every line changes nothing" {
