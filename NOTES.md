@@ -32,9 +32,9 @@
 - The bar starts untreated. Treatments from the mill are written as the first `apply` steps.
 - A name starts with a letter, and case matters. No two cuts may use the same name, even on
   different branches. A name can't have a combining mark, which rules out most Hindi and Thai words.
-- A comment may follow a step, so `as bar #A, bar #B` or `as bar # 1, bar # 2` cuts one piece, named
-  `bar`. But it can't start inside a word or with a digit straight after the `#`. That's refused,
-  since `t#1` or `specimen #1` may be meant as a name.
+- Only a line's first `#` needs white space after it. A space that isn't ASCII, such as a no-break
+  space, counts only if a plain space or a tab comes before the `#`.
+- A digit is one of 0 to 9, in a comment as in a name or a length.
 - Lines end with LF or CR LF. Any other line break inside one is refused, even in a comment.
 - A line that no branch reaches, a piece listed twice on one line and a plan with no steps are
   refused. Reading stops at the first such mistake.

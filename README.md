@@ -48,8 +48,8 @@ Each number has to be that of a `run` line which the branch reaches. Otherwise t
 the lowest wrong number is named on standard error, and the exit code is 2.
 
 ## Writing a plan
-Declarations come first, and then steps, one to a line. `# ` starts a comment, so a name can't have
-a `#` in it. Indentation is up to you. Lengths are in millimetres, with up to three decimals.
+Declarations come first, and then steps, one to a line. `# ` starts a comment. Indentation is up to
+you. Lengths are in millimetres, with up to three decimals.
 
     saw 3 mm                        # what each cut loses
     bar sample 400 mm               # leave out the length to check the shortest bar
@@ -87,6 +87,17 @@ A test has to say all three of these:
 | `run TEST on PIECE, ...` | Tests each piece. |
 | `if failed` ... `else` ... `end` | Branches on the `run` line just above. The `else` is optional, and branches can nest. |
 | `stop` | Ends this branch, as when the heat is rejected. |
+
+### Comments and names
+A name can't have a `#` in it. These are refused, since they could hide steel that the plan needs.
+There's then no report, standard error names the line and says what to write, and the exit code is 2.
+
+| Refused | Example | Write instead |
+|-|-|-|
+| A comment after other words, unless white space or the line's end follows its `#` | `as s #A, s #B` | `as s-A, s-B`, or a space after the `#` if it's a comment |
+| A comment with a digit, on a `bar` line that gives no length | `bar heat # 4471 150 mm` | `bar heat 150 mm # 4471`, or the comment on a line of its own |
+
+That doesn't catch every slip: `as s # 1, s # 2` still cuts one piece, named `s`.
 
 ### Blanks
 A blank goes through the furnace with the steel for its retests, so it's cut before their results

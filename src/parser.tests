@@ -104,8 +104,43 @@ test "however a bar is numbered, its length is read or the line is refused" {
 
 test "a comment on every line changes nothing" {
   text = sample("cut 100 mm from b as x, y; run pull on x; if failed; stop; else; end")
-  comment = each("#", "# note", " #note", "\t# 2 spares", " ## note", " # like t#1 and #2")
-  expect parse(text.lines().map(line => "{line}{comment}\n").join("")).steps == parse(text).steps
+    .replace("bar b", "bar b 500 mm")
+  comment = each(
+    "#",
+    "# note",
+    "#\tnote",
+    " #\u{a0}note",
+    "\t# 2 spares",
+    " # like t#1 and #2",
+    "\n#note",
+    "\n ## note",
+    "\n #2",
+  )
+  parsed = parse(text.lines().map(line => "{line}{comment}\n").join(""))
+  plain = parse(text.replace("\n", "\n".repeat(1 + comment.count("\n"))))
+  expect parsed.steps == plain.steps and parsed.bar_length == 500
+}
+
+test "after the words of any line, a comment needs white space after its '#'" {
+  lines = sample("cut 100 mm from b as x; run pull on x; if failed; stop; else; end").lines()
+  comment = each(" #note", " ## note", " #2", " #-", " #ä", "#note", "#\u{a0}note")
+  for at, line in lines {
+    if line.is_blank() { continue }
+    expect parse(lines[..at + 1].join("\n") + comment) fails Invalid { line: number, message }
+      and number == at + 1
+      and message.ends_with("put a space after the '#'")
+  }
+}
+
+test "a bar with no length may have a comment, unless that has a digit" {
+  for comment in ["#", "# as rolled", "# heat #A"] {
+    expect parse("saw 3 mm\nbar H4471 {comment}\nstop").bar_length is none
+  }
+
+  for comment in ["# 4471", "# heat A471, as rolled", "# see #2"] {
+    expect parse("saw 3 mm\nbar b {comment}\nstop") fails Invalid { line: 2, message }
+      and message.contains("write 'bar NAME LENGTH mm'")
+  }
 }
 
 test "a comment that ends in a lone CR doesn't hide the next step" {

@@ -14,11 +14,23 @@ pub fn of_line(line: Str) -> List<Str> {
   }
 
   (before, after) = line.cut('#')
-  if after is some(comment) and may_be_label(before, comment) {
-    fail mistake("a name can't have a '#' in it: to start a comment, put a space after the '#'")
+  words = before.words().list()
+  comment = after else return words
+  if may_be_label(before, comment) {
+    fail mistake(
+      "a name can't have a '#' in it: write it like 's-A', "
+        + "or to start a comment, put a space after the '#'"
+    )
   }
 
-  before.words().list()
+  if words is ["bar", _] and comment.chars.any(c => c.is_digit()) {
+    fail mistake(
+      "this comment has a digit, so it may hide the bar's length: "
+        + "write 'bar NAME LENGTH mm' before the '#', or put the comment on a line of its own"
+    )
+  }
+
+  words
 }
 
 // An editor may start a new line at these, so a comment that ran past one could hide a step.
@@ -26,12 +38,14 @@ fn is_line_break(c: Char) -> Bool {
   c is '\r' | '\u{b}' | '\u{c}' | '\u{85}' | '\u{2028}' | '\u{2029}'
 }
 
-// Whether the '#' between these may label a specimen, as in `t#a` or `bar #2`. To take that for a
+// Whether the '#' between these may label a specimen, as in `t#a` or `s #A`. To take that for a
 // comment would drop the rest of a list without a word.
 fn may_be_label(before: Str, after: Str) -> Bool {
-  next = after.get(0) else return false
-  if before.is_blank() or next.is_space() { return false }
-  next.is_digit() or not before[before.size - 1].is_space()
+  next = after.chars.first() else return false
+  if before.is_blank() or after[0].is_space() { return false }
+
+  // A space that isn't ASCII doesn't end a word, so it's only enough if the '#' isn't inside one.
+  not (next.is_space() and before[before.size - 1].is_space())
 }
 
 // A name starts with a letter, so that a misplaced length can't be taken for one.
