@@ -761,3 +761,41 @@ test "a '#' hides neither the bar's length nor a line's other pieces" with scena
     expect refused.stderr.starts_with("steelplan: line {line}: ")
   })
 }
+
+const test_t = "test t; length at least 100 mm; condition any; destroys; end"
+
+test "a range isn't counted as one specimen" with scenarios {
+  text = "saw 3 mm; bar b; {test_t}; cut 100 mm from b as c1-c3; run t on c1-c3"
+  with_tool(() => {
+    expect run_plan("- --bar 150", text) == refusal(
+      "line 8: 'c1-c3' looks like a range: write out each name, with commas between them, "
+        + "or if it's one piece, join its parts with '_'"
+    )
+  })
+}
+
+test "comments and names that only come close to those are accepted" with scenarios {
+  text = """
+    #Heat 4471
+    saw 3 mm # 3 mm blade, machine #A
+    bar b # as rolled
+      #2 is the order
+    cut 50 mm from b as c1-3, H4471-2, a1-b2 #
+    """
+  expected = """
+    The plan works on every branch.
+    Shortest bar: 156 mm.
+    Worst branch: every test passes.
+
+    Line  Piece    From  Length   Saw    Left  Condition
+       5  c1-3     b      50 mm  3 mm  103 mm  untreated
+       5  H4471-2  b      50 mm  3 mm   50 mm  untreated
+       5  a1-b2    b      50 mm  0 mm    0 mm  untreated
+
+    156 mm = 150 mm in pieces + 6 mm lost to the saw + 0 mm left of the bar
+
+    """
+  with_tool(() => {
+    expect run_plan("-", text) == CommandResult { stdout: expected }
+  })
+}
