@@ -72,6 +72,54 @@ test "each mistake in a step is named, with its line" {
 expect parse("") fails Invalid { line: 1, message: "the plan needs a 'saw' line" }
 expect parse("saw 3 mm\nstop") fails Invalid { line: 2, message: "the plan needs a 'bar' line" }
 
+test "no kind of cut takes a range for one piece, wherever it is in the list" {
+  stem = each("c", "KV_", "H4471-", "a1.", "a1..b", "Stück", "試")
+  (first, last) = each(("1", "3"), ("1", "12"), ("09", "10"), ("12", "1"), ("2", "2"))
+  range = stem + first + each("-", "..") + stem + last
+  for size in ["5 mm", "enough", "at least 5 mm"] {
+    for list in [range, "x, {range}", "{range},x"] {
+      expect parse(sample("cut {size} from b as {list}")) fails Invalid { line: 101, message }
+        and message.starts_with("'{range}' looks like a range")
+    }
+  }
+}
+
+test "of all the short names, just the ranges are refused" {
+  var names: List<Text> = ["c"]
+  for size in 1..8 {
+    longest = names.filter(name => name.size == size)
+    for next in ["c", "1", "-", "."] { names.append(longest.map(name => name + next)) }
+  }
+
+  var ranges = Set<Text>()
+  numbers = ["1", "11", "111", "1111"]
+  for stem in names.filter(name => name.size <= 2) {
+    for first in numbers {
+      for last in numbers {
+        ranges.extend(["{stem}{first}-{stem}{last}", "{stem}{first}..{stem}{last}"])
+      }
+    }
+  }
+
+  for name in names {
+    text = "saw 3 mm\nbar b\ncut 5 mm from b as {name}"
+    if ranges.has(name) {
+      expect parse(text) fails Invalid { line: 3, .. }
+    } else {
+      expect parse(text).names == ["b", name]
+    }
+  }
+}
+
+test "a range has the very same text twice, and only a cut's new name can be one" {
+  text = """
+    saw 3 mm; bar b1-b2; treatments q1-q2
+    test t1..t2; length 5 mm; condition any; harmless; end
+    cut 5 mm from b1-b2 as a1-b2, C1-c3, c1-c2-c3, ac1-c3, ä1-ö3
+    """
+  expect parse(text.replace(";", "\n")).steps.size == 5
+}
+
 test "specimens that are numbered with a '#' aren't taken for a comment" {
   names = each("t#1, t#2, t#3", "specimen #1, specimen #2")
   text = sample("cut 100 mm from b as {names}; run pull on {names}")
