@@ -32,6 +32,7 @@
 - The bar starts untreated. Treatments from the mill are written as the first `apply` steps.
 - A name starts with a letter, and case matters. No two cuts may use the same name, even on
   different branches. A name can't have a combining mark, which rules out most Hindi and Thai words.
+- A range is refused for a blank too, and whatever its numbers, as in `c3-c1`. `C1-c3` isn't one.
 - Only a line's first `#` needs white space after it. A space that isn't ASCII, such as a no-break
   space, counts only if a plain space or a tab comes before the `#`.
 - A digit is one of 0 to 9, in a comment as in a name or a length.

@@ -96,8 +96,10 @@ There's then no report, standard error names the line and says what to write, an
 |-|-|-|
 | A comment after other words, unless white space or the line's end follows its `#` | `as s #A, s #B` | `as s-A, s-B`, or a space after the `#` if it's a comment |
 | A comment with a digit, on a `bar` line that gives no length | `bar heat # 4471 150 mm` | `bar heat 150 mm # 4471`, or the comment on a line of its own |
+| A cut's new name that is the same text twice, each time followed by digits, joined by `-` or `..` | `as c1-c3` or `as KV_1..KV_12` | `as c1, c2, c3`, or `as c1_c3` if it's one piece |
 
-That doesn't catch every slip: `as s # 1, s # 2` still cuts one piece, named `s`.
+That doesn't catch every slip. `as s # 1, s # 2` still cuts one piece, named `s`. `as c1-3` cuts one
+piece too, since it's a single name, as `H4471-2` and `a1-b2` are.
 
 ### Blanks
 A blank goes through the furnace with the steel for its retests, so it's cut before their results

@@ -129,6 +129,13 @@ fn Parser.piece_list(self, list: [Str]) -> List<PieceId> {
 fn Parser.add_cut(edit self, line: Int, parent: PieceId, name: Str, length: PositiveLength) {
   proved require parent < @pieces.size
 
+  if words.is_range(name) {
+    fail mistake(
+      "'{name}' looks like a range: write out each name, with commas between them, "
+        + "or if it's one piece, join its parts with '_'"
+    )
+  }
+
   if @pieces.has(name) { fail mistake("there is already a piece named '{name}'") }
   id = @pieces.size
   @pieces[name] = id

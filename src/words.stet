@@ -61,6 +61,29 @@ pub fn name(word: Str) -> Text {
   word
 }
 
+const digits = ascii_set("0123456789")
+
+// Whether a name is the same text twice, each time with a number, as in `c1-c3` or `KV_1..KV_12`.
+pub fn is_range(word: Str) -> Bool {
+  front = without_number(word) else return false
+  for joint in ["-", ".."] {
+    for at in 0..front.size {
+      if front.bytes[at..].starts_with(joint)
+          and without_number(front[..at]) == front[at + joint.size..] {
+        return true
+      }
+    }
+  }
+
+  false
+}
+
+// Returns none if the word doesn't end in a number.
+fn without_number(word: Str) -> Str? {
+  stem = word.trim_end_chars(digits)
+  if stem.size < word.size { stem } else { none }
+}
+
 // Reads one or more names with commas between them.
 pub fn names(words: [Str]) -> List<Text> {
   words.join(" ").split(',').list().map(item => {
