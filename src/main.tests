@@ -799,3 +799,71 @@ test "comments and names that only come close to those are accepted" with scenar
     expect run_plan("-", text) == CommandResult { stdout: expected }
   })
 }
+
+test "a partial list says so, and a piece that ran out gives no later cuts" with scenarios {
+  text = """
+    saw 3 mm
+    bar sample 500 mm
+    test tensile; length 120 mm; condition untreated; destroys; end
+    test charpy; length 55 mm; condition untreated; destroys; end
+    cut 150 mm from sample as spare
+    cut 171 mm from sample as blank
+    cut 55 mm from blank as c1, c2, c3
+    run charpy on c1, c2, c3
+    cut 120 mm from sample as t1
+    run tensile on t1
+    """
+  expected = """
+    line 14: can't cut blank from sample: it is 167 mm long, and has to be at least 171 mm
+    line 17: can't cut t1 from sample: it already ran out at line 14
+
+    The plan has 2 problems.
+    Shortest bar: 447 mm. The 320 mm bar is 127 mm too short.
+    Worst branch: every test passes.
+
+    Cutting list when every test passes:
+    Incomplete. Cuts left out: 5 of 6.
+    Line  Piece  From    Length   Saw    Left  Condition
+      13  spare  sample  150 mm  3 mm  167 mm  untreated
+
+    320 mm = 150 mm in pieces + 3 mm lost to the saw + 167 mm left of the bar
+
+    """
+  with_tool(() => {
+    expect run_plan("- --bar 320 --failed none", text) == CommandResult {
+      exit_code: 1,
+      stdout: expected,
+      stderr: "steelplan: the list leaves out 5 cuts that can't be made on this branch, "
+        + "starting with blank at line 14\n",
+    }
+  })
+}
+
+test "a branch whose cuts are all left out isn't said to have none" with scenarios {
+  text = """
+    saw 3 mm; bar b; {test_t}
+    cut 100 mm from b as x; run t on x
+    if failed; cut 100 mm from b as y; run t on y; end
+    """
+  expected = """
+    line 8: can't cut x from b: it is 90 mm long, and has to be at least 100 mm
+    line 11: can't cut y from b: it already ran out at line 8
+      when t fails at line 9
+
+    The plan has 2 problems.
+    Shortest bar: 203 mm. The 90 mm bar is 113 mm too short.
+    Worst branch: t fails at line 9. Any other test passes.
+
+    Cutting list when t fails at line 9:
+    Incomplete. Cuts left out: 2 of 2.
+
+    """
+  with_tool(() => {
+    expect run_plan("- --bar 90 --failed 9", text) == CommandResult {
+      exit_code: 1,
+      stdout: expected,
+      stderr: "steelplan: the list leaves out 2 cuts that can't be made on this branch, "
+        + "starting with x at line 8\n",
+    }
+  })
+}
