@@ -867,3 +867,47 @@ test "a branch whose cuts are all left out isn't said to have none" with scenari
     }
   })
 }
+
+// All that's printed under a named list's heading, and the model's account of that branch.
+type Listed { text: Text, sketch: model.Sketch, branch: model.Branch }
+
+// Returns none if the plan has an unused blank.
+fn list_random_branch(seed: Int) -> Listed? {
+  var rng = random.new(u64(seed))
+  var sketch = if seed % 4 == 0 {
+    model.random_sketch_with_blanks(edit rng)
+  } else {
+    model.random_sketch(edit rng)
+  }
+
+  _ = sketch.size_blanks() catch model.UnusedBlank(_) { return none }
+  bar = PositiveLength(Mm(1 + rng.below(40)))
+  failing = sketch.random_failures(edit rng)
+
+  given = (failing.map(line => "{line}") + ["none"]).filter_map(text => named.Lines.read(text))
+  from_heading = review(sketch.text(), bar, given).output.cut_text("\nCutting list when ").1
+  text = from_heading?.cut('\n').1 else panic("the list has no heading")
+  Listed { text, sketch, branch: sketch.follow(failing, bar) }
+}
+
+test "each cut of a named branch is printed in its list, or counted there as left out" {
+  var shapes = Map<(Bool, Bool), Int>()
+  for seed in 0..3000 {
+    Listed { text, branch, .. } = list_random_branch(seed) else continue
+    total = branch.reached.count(use => use.new_piece is not none)
+    made = branch.cuts.size
+    shapes.increment((made > 0, made < total))
+
+    var lines = text.cut_text("\n\n").0.lines()
+    if made < total {
+      expect lines.remove(0) == "Incomplete. Cuts left out: {total - made} of {total}."
+    }
+
+    if total == 0 { expect lines.remove(0) == "No cuts." }
+    if made > 0 { expect lines.remove(0).starts_with("Line  Piece") }
+    expect lines.map(line => line.words().list().first_items(2).join(" "))
+      == branch.cuts.map(((use, _, _)) => "{use.line} p{use.made()}")
+  }
+
+  expect shapes.size == 4 and shapes.all((_, count) => count >= 100)
+}

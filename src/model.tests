@@ -301,7 +301,7 @@ pub fn Sketch.size_blanks(edit self) -> List<Blank> fails UnusedBlank {
   blanks
 }
 
-fn Use.made(self) -> Int { @new_piece else panic("it isn't a cut") }
+pub fn Use.made(self) -> Int { @new_piece else panic("it isn't a cut") }
 
 // Searches by halves, for a length of up to 1,000 mm.
 fn Sketch.least_that_does(self, cut: Use) -> Mm {
