@@ -1,10 +1,7 @@
 # Notes
 
 ## Open questions
-- **What should `--failed` list when the named branch itself has a cut that can't be made?** The
-  ticket doesn't say, and listing that cut would break rule 1 or 2. Here the list leaves it out and
-  goes on, as the checker does, and a line on standard error says so. It could stop at that cut
-  instead, or carry the warning itself.
+None.
 
 ## Rules that must always hold
 1. At every cut, the piece, the remainder and the saw loss add up exactly to the original length.
@@ -18,6 +15,7 @@
    its stated minimum sets its length.
 8. With `--failed`, every cut in the list is on the named branch, in the order written.
 9. Unless it's refused, `--failed` changes nothing above the list, nor the exit code.
+10. With `--failed`, the printed report says whether the list is whole.
 
 ## Other rules
 - Size is just length. Pieces are cut across the bar, and never along it.
@@ -71,11 +69,8 @@
   list, unless `--failed` names a branch.
 
 ### The results that really came
-- With `--failed`, the list has just the cuts that can be made. It leaves out a cut from a piece
-  that's too short, destroyed or not there. A piece that was too short for one cut has run out, so
-  its later cuts are left out too, even shorter ones. Its steel still counts in the closing line.
+- The steel of a piece that has run out still counts in the closing line.
 - If cuts are left out, standard error gives their count and the first of them, after the report.
-  If that's all of the branch's cuts, the list is `No cuts.`
 - A `run` line is reached even if its piece is unsuitable or couldn't be cut.
 - A number is plain digits, with no sign or spaces. Leading zeros make no difference. 0, or a number
   of any size past the plan's end, is a wrong number like any other.

@@ -36,13 +36,19 @@ branch, give `--failed` the numbers of the `run` lines that failed, as in `--fai
 with no `if failed` may be given too.
 
 The rest of the report and the exit code stay the same. The list is for the bar that was checked,
-and blanks keep their lengths. It comes under a heading, and is `No cuts.` if there are none:
+and blanks keep their lengths. It comes under a heading, and is `No cuts.` if the branch has none:
 
     Cutting list when tensile fails at line 23, and charpy fails at line 32:
 
 It's printed even if the plan has problems, since a bar that's too short for the worst branch may do
-for yours. If your own branch has cuts that can't be made, the list leaves them out, and a line on
-standard error says so.
+for yours. If your own branch has a cut from a piece that's too short, destroyed or not there, the
+list leaves it out and goes on. Standard error says so, and so does a line straight under the
+heading, which counts pieces and gives the branch's total last:
+
+    Incomplete. Cuts left out: 5 of 6.
+
+A cut that's left out may still fit. A piece that was too short for one cut gives no later ones,
+even shorter ones, since you have to choose which test gets its steel.
 
 Each number has to be that of a `run` line which the branch reaches. Otherwise there's no report,
 the lowest wrong number is named on standard error, and the exit code is 2.

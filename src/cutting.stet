@@ -25,7 +25,9 @@ pub type Bench {
   pub readonly bar_length: Length,
   pub readonly saw_loss: Length = 0,
   pub readonly rows: List<Row> = [],
-  // The steps whose piece was unfit or wasn't there. A cut among them wasn't made, and has no row.
+  // The pieces that couldn't be cut, in order, each with its line. They have no rows.
+  pub readonly left_out: Map<PieceId, Int> = Map(),
+  // The steps whose piece was unfit or wasn't there.
   pub readonly troubled: List<Step> = [],
   // The bar comes first, and then the pieces in the order of their cuts.
   pub readonly pieces: List<Piece>,
@@ -64,6 +66,9 @@ pub fn carry_out(steps: [Step], bar_length: Length, saw: Length) -> Bench {
     prove steps[..at + 1][..at] == steps[..at]
     prove if are_apart and step.action is :use(_, :cut(id, _)) { not bench.positions.has(id) }
     if not bench.perform(step, saw) { bench.troubled.push(step) }
+    if step.action is :use(_, :cut(id, _)) and not bench.positions.has(id) {
+      bench.left_out[id] = step.line
+    }
   }
 
   bench

@@ -637,6 +637,7 @@ test "--failed leaves out the cuts that its own branch can't make, and says so" 
   ]
   expected = """
     Cutting list when pull fails at line 102, and scan fails at line 108:
+    Incomplete. Cuts left out: 4 of 7.
     Line  Piece  From  Length   Saw    Left  Condition
      101  x      b     100 mm  3 mm  133 mm  untreated
      101  k      b     100 mm  3 mm   30 mm  untreated
@@ -654,7 +655,8 @@ test "--failed leaves out the cuts that its own branch can't make, and says so" 
         + "starting with reused at line 104\n"
 
     empty = run_command("plan --bar 99 --failed none")
-    expect empty.exit_code == 1 and empty.stdout.ends_with("every test passes:\nNo cuts.\n")
+    expect empty.exit_code == 1
+      and empty.stdout.ends_with("every test passes:\nIncomplete. Cuts left out: 2 of 2.\n")
     expect empty.stderr.contains("leaves out 2 cuts")
 
     // An unsuitable specimen is a problem, but it costs no cut.

@@ -72,8 +72,16 @@ pub fn Reporter.blank(self, blank: Explained) -> Text {
 
 pub fn Reporter.cutting_list_when(self, failures: [Outcome], bench: Bench) -> Text {
   results = if failures.is_empty() { "every test passes" } else { @route(failures) }
-  cuts = if bench.rows.is_empty() { "No cuts.\n" } else { @cutting_list(bench) }
-  "Cutting list when {results}:\n{cuts}"
+  var text = "Cutting list when {results}:\n"
+
+  total = bench.rows.size + bench.left_out.size
+  if total == 0 { text.add("No cuts.\n") }
+  if not bench.left_out.is_empty() {
+    text.add("Incomplete. Cuts left out: {bench.left_out.size} of {total}.\n")
+  }
+
+  if not bench.rows.is_empty() { text.add(@cutting_list(bench)) }
+  text
 }
 
 pub fn Reporter.cutting_list(self, bench: Bench) -> Text {
@@ -96,15 +104,12 @@ pub fn Reporter.cutting_list(self, bench: Bench) -> Text {
     + " + {show(bench.pieces[0].length)} left of the bar\n"
 }
 
-// The problems in the report may name other branches, so they don't show that a list is incomplete.
+// The warning for standard error, if the list is incomplete.
 pub fn Reporter.cuts_left_out(self, bench: Bench) -> Text? {
-  cuts = bench.troubled.filter_map(step => {
-    if step.action is :use(_, :cut(piece, _)) { some((piece, step.line)) } else { none }
-  })
-
-  (piece, line) = try cuts.first()
+  cuts = bench.left_out
+  piece = try cuts.keys().first()
   "the list leaves out {cuts.size.with_noun("cut", "cuts")} that can't be made on this branch, "
-    + "starting with {@names[piece]} at line {line}"
+    + "starting with {@names[piece]} at line {cuts[piece]}"
 }
 
 fn condition(history: History) -> Text {
