@@ -830,6 +830,10 @@ test "a partial list says so, and a piece that ran out gives no later cuts" with
 
     320 mm = 150 mm in pieces + 3 mm lost to the saw + 167 mm left of the bar
 
+    Problems on this branch:
+    line 14: can't cut blank from sample: it is 167 mm long, and has to be at least 171 mm
+    line 17: can't cut t1 from sample: it already ran out at line 14
+
     """
   with_tool(() => {
     expect run_plan("- --bar 320 --failed none", text) == CommandResult {
@@ -859,6 +863,10 @@ test "a branch whose cuts are all left out isn't said to have none" with scenari
     Cutting list when t fails at line 9:
     Incomplete. Cuts left out: 2 of 2.
 
+    Problems on this branch:
+    line 8: can't cut x from b: it is 90 mm long, and has to be at least 100 mm
+    line 11: can't cut y from b: it already ran out at line 8
+
     """
   with_tool(() => {
     expect run_plan("- --bar 90 --failed 9", text) == CommandResult {
@@ -867,6 +875,74 @@ test "a branch whose cuts are all left out isn't said to have none" with scenari
       stderr: "steelplan: the list leaves out 2 cuts that can't be made on this branch, "
         + "starting with x at line 8\n",
     }
+  })
+}
+
+test "the named branch's problem is shown, though the report blames another branch" with scenarios {
+  text = """
+    saw 3 mm; bar b; treatments q, w
+    test t; length at least 100 mm; condition untreated; destroys; end
+    cut 100 mm from b as x, y
+    run t on x; if failed; apply q to b; end
+    run t on y; if failed; apply w to b; end
+    cut 100 mm from b as z; run t on z
+    """
+  expected = """
+    line 19: can't run t on z: it is q, and has to be untreated
+      when t fails at line 10, and t passes at line 14
+
+    The plan has 1 problem.
+    Shortest bar: 306 mm.
+    Worst branch: every test passes.
+
+    Cutting list when t fails at line 14:
+    Line  Piece  From  Length   Saw    Left  Condition
+       9  x      b     100 mm  3 mm  203 mm  untreated
+       9  y      b     100 mm  3 mm  100 mm  untreated
+      18  z      b     100 mm  0 mm    0 mm  w
+
+    306 mm = 300 mm in pieces + 6 mm lost to the saw + 0 mm left of the bar
+
+    Problems on this branch:
+    line 19: can't run t on z: it is w, and has to be untreated
+
+    """
+  with_tool(() => {
+    expect run_plan("- --failed 14", text) == CommandResult { exit_code: 1, stdout: expected }
+  })
+}
+
+test "a branch with no cuts shows its problems too, a piece's length before its condition"
+    with scenarios {
+  expected = """
+    Cutting list when every test passes:
+    No cuts.
+
+    Problems on this branch:
+    line 101: can't run notch on b: it is 60 mm long, and has to be at most 55 mm
+    line 101: can't run notch on b: it is untreated, and has to be quenched then tempered
+    line 102: can't apply aged to b: it was destroyed by notch at line 101
+
+    """
+  text = sample("run notch on b; apply aged to b")
+  with_tool(() => {
+    expect run_command("- --bar 60 --failed none", input: text).stdout.ends_with(expected)
+  })
+}
+
+test "a skipped piece is a problem on the named branch, and one that couldn't be cut isn't checked"
+    with scenarios {
+  expected = """
+    203 mm = 100 mm in pieces + 3 mm lost to the saw + 100 mm left of the bar
+
+    Problems on this branch:
+    line 106: can't cut z from y: it is cut at line 104, which is skipped
+    line 107: can't run scan on y: it is cut at line 104, which is skipped
+
+    """
+  text = sample("{retest}; cut 5 mm from y as z; run scan on z, y")
+  with_tool(() => {
+    expect run_command("- --failed none", input: text).stdout.ends_with(expected)
   })
 }
 
