@@ -2,8 +2,11 @@
 import random
 import tasks
 import server/scenarios { CommandResult, run_command, write_file }
+import ./cases { Kind, kind_of }
+import ./checker { Problem }
 import ./length { Mm }
 import ./model
+import ./plan { Plan, Work }
 import ./samples { sample }
 
 const retest = "cut 100 mm from b as x; run pull on x; if failed; cut 100 mm from b as y; end"
@@ -988,4 +991,47 @@ test "each cut of a named branch is printed in its list, or counted there as lef
   }
 
   expect shapes.size == 4 and shapes.all((_, count) => count >= 100)
+}
+
+test "a named list is followed by just the problems that the model meets on its branch" {
+  var sound = 0, kinds = Map<Kind, Int>()
+  for seed in 0..3000 {
+    Listed { text, sketch, branch } = list_random_branch(seed) else continue
+    section = text.cut_text("\n\nProblems on this branch:\n").1
+    if branch.findings.is_empty() {
+      expect section is none
+      sound += 1
+      continue
+    }
+
+    parsed = parser.parse(sketch.text())
+    reporter = Reporter.new(parsed)
+    var expected = ""
+    for (use, trouble) in branch.findings {
+      problem = Problem {
+        line: use.line,
+        piece: use.piece,
+        work: work_of(use, parsed),
+        trouble,
+        route: [],
+      }
+
+      expected.add(reporter.problem(problem))
+      kinds.increment(kind_of(trouble))
+    }
+
+    expect section == expected
+  }
+
+  expect sound >= 100 and Kind.all.all(kind => kinds[kind] >= 100)
+}
+
+fn work_of(use: model.Use, parsed: Plan) -> Work {
+  for step in parsed.steps {
+    :use(_, work) = step.action else continue
+    if work is :cut(piece, _) and piece != use.new_piece { continue }
+    if step.line == use.line { return work }
+  }
+
+  panic("the plan has no such step")
 }
