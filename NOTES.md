@@ -15,7 +15,8 @@ None.
    its stated minimum sets its length.
 8. With `--failed`, every cut in the list is on the named branch, in the order written.
 9. Unless it's refused, `--failed` changes nothing above the list, nor the exit code.
-10. With `--failed`, the printed report says whether the list is whole.
+10. With `--failed`, the printed report says whether the list is whole, and shows under it exactly
+    the named branch's problems.
 
 ## Other rules
 - Size is just length. Pieces are cut across the bar, and never along it.
@@ -37,10 +38,10 @@ None.
 - Lines end with LF or CR LF. Any other line break inside one is refused, even in a comment.
 - A line that no branch reaches, a piece listed twice on one line and a plan with no steps are
   refused. Reading stops at the first such mistake.
-- A step is reported once for each kind of problem that a piece has there, with one branch that
-  shows it. Earlier results that the report doesn't name make no difference to it, unless they stop
-  the plan before that line. One that it names may make none either, as when a piece has run out at
-  a line with several cuts.
+- At the top of the report, a step is shown once for each kind of problem that a piece has there,
+  with one branch that has it. Each cut on a line counts as a step. Earlier results that the report
+  doesn't name make no difference to it, unless they stop the plan before that line. One that it
+  names may make none either, as when a piece has run out at a line with several cuts.
 - A problem doesn't name the results that it takes to get past a `stop`. So after `if failed` ...
   `else`, `stop`, `end`, it's listed without saying that the test has to fail.
 - After a problem, checking goes on. A test still marks or destroys an unsuitable piece. A piece that

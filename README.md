@@ -50,6 +50,13 @@ heading, which counts pieces and gives the branch's total last:
 A cut that's left out may still fit. A piece that was too short for one cut gives no later ones,
 even shorter ones, since you have to choose which test gets its steel.
 
+If your branch has problems, the output ends with all of them, even those already shown above. They
+come in the order that the branch meets them, a piece's length before its condition, and with this
+branch's own lengths, histories and lines. Steps on a piece that couldn't be cut aren't checked.
+
+    Problems on this branch:
+    line 19: can't run t on z: it is w, and has to be untreated
+
 Each number has to be that of a `run` line which the branch reaches. Otherwise there's no report,
 the lowest wrong number is named on standard error, and the exit code is 2.
 

@@ -1,10 +1,11 @@
 // Carries out one branch of a plan, to list its cuts and account for all of the bar.
 part proofs/cutting
 
-import ./cases { State }
+import ./cases { State, Trouble }
+import ./checker { Problem }
 import ./length { Length, Mm }
 import ./piece { Piece }
-import ./plan { PieceId, Step, are_pieces_apart }
+import ./plan { PieceId, Step, Work, are_pieces_apart }
 import ./rules { Made, cuts_made }
 
 // `left` is what remains of the parent after the cut.
@@ -27,8 +28,8 @@ pub type Bench {
   pub readonly rows: List<Row> = [],
   // The pieces that couldn't be cut, in order, each with its line. They have no rows.
   pub readonly left_out: Map<PieceId, Int> = Map(),
-  // The steps whose piece was unfit or wasn't there.
-  pub readonly troubled: List<Step> = [],
+  // These are in the order that they were met. They have no routes, since there's just one branch.
+  pub readonly problems: List<Problem> = [],
   // The bar comes first, and then the pieces in the order of their cuts.
   pub readonly pieces: List<Piece>,
   positions: Map<PieceId, Size>,
@@ -65,25 +66,27 @@ pub fn carry_out(steps: [Step], bar_length: Length, saw: Length) -> Bench {
 
     prove steps[..at + 1][..at] == steps[..at]
     prove if are_apart and step.action is :use(_, :cut(id, _)) { not bench.positions.has(id) }
-    if not bench.perform(step, saw) { bench.troubled.push(step) }
-    if step.action is :use(_, :cut(id, _)) and not bench.positions.has(id) {
-      bench.left_out[id] = step.line
-    }
+    if step.action is :use(id, work) { bench.perform(id, work, saw, step.line) }
   }
 
   bench
 }
 
-// Returns false if the step's piece is unfit or isn't there.
-fn Bench.perform(edit self, step: Step, saw: Length) -> Bool {
-  :use(id, work) = step.action else return true
-  at = @positions.get(id) else return false
+fn Bench.perform(edit self, id: PieceId, work: Work, saw: Length, line: Int) {
+  troubles = @attempt(id, work, saw, line)
+  @problems.append(troubles.map(trouble => Problem { line, piece: id, work, trouble, route: [] }))
+  if work is :cut(new_id, _) and not @positions.has(new_id) { @left_out[new_id] = line }
+}
+
+// Returns all that's wrong with the piece. One that couldn't be cut isn't checked.
+fn Bench.attempt(edit self, id: PieceId, work: Work, saw: Length, line: Int) -> List<Trouble> {
+  at = @positions.get(id) else return if @left_out.has(id) { [] } else { [:not_cut] }
   match work {
     :cut(new_id, length) => {
-      cut = @pieces[at].cut(length, saw, step.line) catch _ { return false }
+      cut = @pieces[at].cut(length, saw, line) catch fault { return [:unfit(fault)] }
       left = @pieces[at].length
       @rows.push(Row {
-        line: step.line,
+        line,
         id: new_id,
         parent: id,
         piece: cut.piece,
@@ -95,9 +98,9 @@ fn Bench.perform(edit self, step: Step, saw: Length) -> Bool {
       @positions[new_id] = @pieces.size
       @pieces.push(cut.piece)
     }
-    :treat(treatment) => @pieces[at].treat(treatment) catch _ { return false }
-    :run(method) => return @pieces[at].undergo(method, step.line).is_empty()
+    :treat(treatment) => @pieces[at].treat(treatment) catch fault { return [:unfit(fault)] }
+    :run(method) => return @pieces[at].undergo(method, line).map(fault => Trouble.unfit(fault))
   }
 
-  true
+  []
 }

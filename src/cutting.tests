@@ -51,15 +51,18 @@ test "on any branch and with any bar, the model makes the same cuts and has the 
       )
     )
 
-    // The model has no finding for a step whose piece couldn't be cut.
-    troubled = expected.reached.filter(use => {
-      expected.findings.any(((found, _)) => found == use)
-        or expected.pieces.get(use.piece) is some(none)
+    not_made = expected.reached.filter(use => {
+      use.new_piece is some(piece) and expected.pieces.get(piece) is some(none)
     })
 
-    expect bench.troubled.map(step => step.line) == troubled.map(use => use.line)
+    expect bench.left_out.map((piece, line) => (Int(piece), line))
+      == not_made.map(use => (use.made(), use.line))
+    expect bench.problems.map(problem => (problem.line, Int(problem.piece), problem.trouble))
+      == expected.findings.map(((use, trouble)) => (use.line, use.piece, trouble))
     expect bench.saw_loss == expected.sawdust
-    if troubled.any(use => bench.rows.any(row => row.line > use.line)) { cut_after_a_problem += 1 }
+    if bench.problems.any(problem => bench.rows.any(row => row.line > problem.line)) {
+      cut_after_a_problem += 1
+    }
   }
 
   expect cut_after_a_problem >= 300

@@ -65,8 +65,8 @@ fn review(text: Str, bar: PositiveLength?, failed: [named.Lines]) -> Reviewed {
     warning = reporter.cuts_left_out(bench)
   } else if problems.is_empty() {
     bench = cutting.carry_out(worst.steps, bar_length, plan.saw)
-    if bench.troubled.first() is some(step) {
-      panic("the checker passed line {step.line}, which has a problem")
+    if bench.problems.first() is some(problem) {
+      panic("the checker passed line {problem.line}, which has a problem")
     }
 
     if not bench.rows.is_empty() { output.add("\n{reporter.cutting_list(bench)}") }

@@ -648,6 +648,20 @@ test "--failed leaves out the cuts that its own branch can't make, and says so" 
 
     236 mm = 230 mm in pieces + 6 mm lost to the saw + 0 mm left of the bar
 
+    Problems on this branch:
+    line 104: can't cut reused from x: it was destroyed by pull at line 102
+    line 105: can't cut long from k: it is 100 mm long, and has to be at least 101 mm
+    line 106: can't cut short from k: it already ran out at line 105
+
+    """
+  all_left_out = """
+    Cutting list when every test passes:
+    Incomplete. Cuts left out: 2 of 2.
+
+    Problems on this branch:
+    line 101: can't cut x from b: it is 99 mm long, and has to be at least 100 mm
+    line 101: can't cut k from b: it already ran out at line 101
+
     """
   with_tool(() => {
     write_file("plan", sample(steps.join(";")))
@@ -658,8 +672,7 @@ test "--failed leaves out the cuts that its own branch can't make, and says so" 
         + "starting with reused at line 104\n"
 
     empty = run_command("plan --bar 99 --failed none")
-    expect empty.exit_code == 1
-      and empty.stdout.ends_with("every test passes:\nIncomplete. Cuts left out: 2 of 2.\n")
+    expect empty.exit_code == 1 and empty.stdout.ends_with(all_left_out)
     expect empty.stderr.contains("leaves out 2 cuts")
 
     // An unsuitable specimen is a problem, but it costs no cut.

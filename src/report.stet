@@ -81,6 +81,9 @@ pub fn Reporter.cutting_list_when(self, failures: [Outcome], bench: Bench) -> Te
   }
 
   if not bench.rows.is_empty() { text.add(@cutting_list(bench)) }
+
+  if not bench.problems.is_empty() { text.add("\nProblems on this branch:\n") }
+  for problem in bench.problems { text.add(@problem(problem)) }
   text
 }
 
