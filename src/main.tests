@@ -962,6 +962,42 @@ test "a skipped piece is a problem on the named branch, and one that couldn't be
   })
 }
 
+test "destroyed steel isn't called left of the bar" with scenarios {
+  text = "saw 3 mm; bar b; {test_t}; cut 100 mm from b as x; run t on x; run t on b"
+  summary = """
+    The plan works on every branch.
+    Shortest bar: 203 mm. The 400 mm bar has 197 mm to spare.
+    Worst branch: every test passes.
+
+    """
+  list = """
+    Line  Piece  From  Length   Saw    Left  Condition
+       8  x      b     100 mm  3 mm  297 mm  untreated
+
+    400 mm = 100 mm in pieces + 3 mm lost to the saw + 297 mm destroyed by t at line 10
+
+    """
+  with_tool(() => {
+    expect run_plan("- --bar 400", text) == CommandResult { stdout: "{summary}\n{list}" }
+    expect run_plan("- --bar 400 --failed none", text)
+      == CommandResult { stdout: "{summary}\nCutting list when every test passes:\n{list}" }
+  })
+}
+
+test "a test of a bar that's destroyed, used up or run out doesn't change the closing line"
+    with scenarios {
+  (step, ending) = each(
+    ("run notch on b", "297 mm destroyed by notch at line 102"),
+    ("cut 297 mm from b as y", "0 mm left of the bar"),
+    ("cut 298 mm from b as y", "297 mm left of the bar"),
+  )
+  text = sample("cut 100 mm from b as x; {step}; run pull on b")
+  with_tool(() => {
+    expect run_command("- --bar 400 --failed none", input: text).stdout
+      .contains("lost to the saw + {ending}\n")
+  })
+}
+
 // All that's printed under a named list's heading, and the model's account of that branch.
 type Listed { text: Text, sketch: model.Sketch, branch: model.Branch }
 
