@@ -4,7 +4,7 @@ import tasks
 import server/scenarios { CommandResult, run_command, write_file }
 import ./cases { Kind, kind_of }
 import ./checker { Problem }
-import ./length { Mm }
+import ./length { Mm, show }
 import ./model
 import ./plan { Plan, Work }
 import ./samples { sample }
@@ -999,7 +999,7 @@ test "a test of a bar that's destroyed, used up or run out doesn't change the cl
 }
 
 // All that's printed under a named list's heading, and the model's account of that branch.
-type Listed { text: Text, sketch: model.Sketch, branch: model.Branch }
+type Listed { text: Text, sketch: model.Sketch, bar: PositiveLength, branch: model.Branch }
 
 // Returns none if the plan has an unused blank.
 fn list_random_branch(seed: Int) -> Listed? {
@@ -1017,7 +1017,7 @@ fn list_random_branch(seed: Int) -> Listed? {
   given = (failing.map(line => "{line}") + ["none"]).filter_map(text => named.Lines.read(text))
   from_heading = review(sketch.text(), bar, given).output.cut_text("\nCutting list when ").1
   text = from_heading?.cut('\n').1 else panic("the list has no heading")
-  Listed { text, sketch, branch: sketch.follow(failing, bar) }
+  Listed { text, sketch, bar, branch: sketch.follow(failing, bar) }
 }
 
 test "each cut of a named branch is printed in its list, or counted there as left out" {
@@ -1045,7 +1045,7 @@ test "each cut of a named branch is printed in its list, or counted there as lef
 test "a named list is followed by just the problems that the model meets on its branch" {
   var sound = 0, kinds = Map<Kind, Int>()
   for seed in 0..3000 {
-    Listed { text, sketch, branch } = list_random_branch(seed) else continue
+    Listed { text, sketch, branch, .. } = list_random_branch(seed) else continue
     section = text.cut_text("\n\nProblems on this branch:\n").1
     if branch.findings.is_empty() {
       expect section is none
@@ -1083,4 +1083,45 @@ fn work_of(use: model.Use, parsed: Plan) -> Work {
   }
 
   panic("the plan has no such step")
+}
+
+test "any list closes with what became of the bar in the model, with or without --failed" {
+  var named_destroyed = 0, worst_destroyed = 0
+  for seed in 0..3000 {
+    Listed { text, sketch, bar, branch } = list_random_branch(seed) else continue
+    expect closing_line(text) == account_of(sketch, bar, branch)
+    if text.contains(" mm destroyed") { named_destroyed += 1 }
+
+    // Few random plans both work and destroy the bar, so this one ends by doing that.
+    ended = model.Sketch { ..sketch, lines: sketch.lines + [:apply([0], "b"), :run([0], :notch)] }
+    usual = review(ended.text(), bar, []) catch parser.Invalid(invalid) {
+      expect invalid.message.contains("every branch has stopped")
+      continue
+    }
+
+    if usual.exit is not :works { continue }
+    worst = sizing.worst_branch(blanks.sized(parser.parse(ended.text())), sizing.whole_bar)
+    failing = worst.failures().map(outcome => outcome.test_line)
+    expect closing_line(usual.output) == account_of(ended, bar, ended.follow(failing, bar))
+    if usual.output.contains(" mm destroyed") { worst_destroyed += 1 }
+  }
+
+  expect named_destroyed >= 100 and worst_destroyed >= 100
+}
+
+fn closing_line(output: Str) -> Text? { output.lines().first_where(line => line.contains(" = ")) }
+
+// A list with no cuts has no closing line.
+fn account_of(sketch: model.Sketch, bar: Mm, branch: model.Branch) -> Text? {
+  if branch.cuts.is_empty() { return none }
+  rest = branch.pieces[0] else panic("the bar is always there")
+  fate = if rest.spent is some(:unfit(:spent(:destroyed(line))))
+      and sketch.lines[line - 101] is :run(_, test) {
+    "destroyed by {test.name} at line {line}"
+  } else {
+    "left of the bar"
+  }
+
+  "{show(bar)} = {show(bar - branch.sawdust - rest.length)} in pieces"
+    + " + {show(branch.sawdust)} lost to the saw + {show(rest.length)} {fate}"
 }
