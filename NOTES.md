@@ -17,6 +17,7 @@ None.
 9. Unless it's refused, `--failed` changes nothing above the list, nor the exit code.
 10. With `--failed`, the printed report says whether the list is whole, and shows under it exactly
     the named branch's problems.
+11. Destroyed steel is never called left of the bar.
 
 ## Other rules
 - Size is just length. Pieces are cut across the bar, and never along it.
@@ -53,6 +54,7 @@ None.
 - If several branches need all of the shortest bar, the worst is the one that passes at the first
   test where they differ. So a test isn't named if passing it can need just as long a bar.
 - The cutting list is for the bar that was checked, and gives each piece's condition at its cut.
+- A list with no table has no closing line either, even if a test destroys the bar.
 
 ### Blanks
 - Each name in `cut enough` or `cut at least` is a blank with one length of its own, for every

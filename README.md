@@ -29,6 +29,12 @@ Give `-` to read the plan from standard input. The exit code is 0 if the plan wo
 1 if it has problems, 2 if it or the command line can't be read, and 3 if the output was lost.
 A closed pipe ends it with 141, as usual.
 
+A cutting list closes by accounting for the whole bar. The last part is "left of the bar", unless a
+test on the listed branch destroys the bar itself. A test of a bar that's already destroyed, used up
+or run out changes nothing there.
+
+    400 mm = 100 mm in pieces + 3 mm lost to the saw + 297 mm destroyed by t at line 10
+
 ## The cutting list for the results that really came
 The usual cutting list is for the bar's worst branch, and only for a plan that works. For another
 branch, give `--failed` the numbers of the `run` lines that failed, as in `--failed 23,32`, or give

@@ -35,7 +35,7 @@ pub fn Reporter.problem(self, problem: Problem) -> Text {
 fn Reporter.reason(self, piece: PieceId, trouble: Trouble) -> Text {
   :unfit(fault) = trouble else return "it is cut at line {@cut_line[piece]}, which is skipped"
   match fault {
-    :spent(:destroyed(line)) => "it was destroyed by {@test_at[line]} at line {line}"
+    :spent(:destroyed(line)) => "it was {@destroyed_at(line)}"
     :spent(:used_up(line)) => "the last of it was used at line {line}"
     :spent(:ran_out(line)) => "it already ran out at line {line}"
     :too_short(has, needs) => "it is {show(has)} long, and has to be at least {show(needs)}"
@@ -45,6 +45,8 @@ fn Reporter.reason(self, piece: PieceId, trouble: Trouble) -> Text {
     }
   }
 }
+
+fn Reporter.destroyed_at(self, line: Int) -> Text { "destroyed by {@test_at[line]} at line {line}" }
 
 fn Reporter.route(self, route: [Outcome]) -> Text {
   outcomes = route.map(outcome => {
@@ -103,8 +105,10 @@ pub fn Reporter.cutting_list(self, bench: Bench) -> Text {
 
   cuts = unicode.format_table(rows, [:right, :left, :left, :right, :right, :right, :left])
   in_pieces = bench.pieces[1..].sum(piece => Mm(piece.length))
+  rest = bench.pieces[0]
+  fate = if rest.spent is some(:destroyed(line)) { @destroyed_at(line) } else { "left of the bar" }
   "{cuts}\n{show(bench.bar_length)} = {show(in_pieces)} in pieces + {show(bench.saw_loss)} lost to the saw"
-    + " + {show(bench.pieces[0].length)} left of the bar\n"
+    + " + {show(rest.length)} {fate}\n"
 }
 
 // The warning for standard error, if the list is incomplete.
