@@ -1,12 +1,12 @@
 // Carries out one branch of a plan, to list its cuts and account for all of the bar.
 part proofs/cutting
 
-import ./cases { State, Trouble }
-import ./checker { Problem }
+import ./cases { Kind, State, Trouble, kind_of }
+import ./checker { Problem, is_reported }
 import ./length { Length, Mm }
 import ./piece { Piece }
 import ./plan { PieceId, Step, Work, are_pieces_apart }
-import ./rules { Made, cuts_made }
+import ./rules { Issue, Made, cuts_made, meets, steel_after }
 
 // `left` is what remains of the parent after the cut.
 pub data Row {
@@ -47,6 +47,22 @@ pub fn carry_out(steps: [Step], bar_length: Length, saw: Length) -> Bench {
     result.rows.map(row => row.made()) == cuts_made(steps, saw, bar_length)
   }
 
+  // Every cut is either listed or counted as left out.
+  claim if are_apart { result.rows.size + result.left_out.size == cut_count(steps) }
+
+  // A line has a problem with a piece, of any kind, if and only if these steps meet it.
+  claim if are_apart {
+    every issue: Issue {
+      is_reported(result.problems, issue) == meets(steps, saw, bar_length, issue)
+    }
+  }
+
+  // The first piece is what has become of the bar.
+  claim if are_apart {
+    result.pieces.first() is some(rest)
+      and State.exists(rest).steel() == steel_after(steps, saw, bar_length, plan.bar)
+  }
+
   var bench = Bench {
     bar_length,
     pieces: [Piece.untreated(bar_length)],
@@ -60,19 +76,55 @@ pub fn carry_out(steps: [Step], bar_length: Length, saw: Length) -> Bench {
       bench.rows.map(row => row.made()) == cuts_made(steps[..at], saw, bar_length)
     }
 
+    invariant if are_apart {
+      bench.rows.size + bench.left_out.size == cut_count(steps[..at])
+    }
+
+    invariant if are_apart {
+      every issue: Issue {
+        is_reported(bench.problems, issue) == meets(steps[..at], saw, bar_length, issue)
+      }
+    }
+
+    invariant if are_apart { bench.positions.get(plan.bar) == 0 }
     invariant every id, _ in bench.positions {
       id == plan.bar or any earlier in 0..at { steps[earlier].mentions(id) }
     }
 
+    invariant every id, _ in bench.left_out {
+      any earlier in 0..at { steps[earlier].mentions(id) }
+    }
+
     prove steps[..at + 1][..at] == steps[..at]
-    prove if are_apart and step.action is :use(_, :cut(id, _)) { not bench.positions.has(id) }
+    prove if are_apart and step.action is :use(_, :cut(id, _)) {
+      not bench.positions.has(id) and not bench.left_out.has(id)
+    }
+
+    spec before = bench
     if step.action is :use(id, work) { bench.perform(id, work, saw, step.line) }
+    prove if are_apart and step.action is :use(id, _) {
+      every issue: Issue {
+        is_reported(bench.problems, issue)
+          == (is_reported(before.problems, issue)
+            or rules.raises(step, steel_after(steps[..at], saw, bar_length, id), issue))
+      }
+    }
   }
 
   bench
 }
 
+spec fn cut_count(steps: [Step]) -> Int { steps.count(step => step.action is :use(_, :cut(_, _))) }
+
 fn Bench.perform(edit self, id: PieceId, work: Work, saw: Length, line: Int) {
+  claim every issue: Issue {
+    is_reported(@problems, issue)
+      == (is_reported(old @problems, issue)
+        or (issue.line == line
+          and issue.piece == id
+          and rules.has_trouble((old self).steel(id), work, issue.kind)))
+  }
+
   troubles = @attempt(id, work, saw, line)
   @problems.append(troubles.map(trouble => Problem { line, piece: id, work, trouble, route: [] }))
   if work is :cut(new_id, _) and not @positions.has(new_id) { @left_out[new_id] = line }
@@ -80,6 +132,11 @@ fn Bench.perform(edit self, id: PieceId, work: Work, saw: Length, line: Int) {
 
 // Returns all that's wrong with the piece. One that couldn't be cut isn't checked.
 fn Bench.attempt(edit self, id: PieceId, work: Work, saw: Length, line: Int) -> List<Trouble> {
+  claim every kind: Kind {
+    (any trouble in result { kind_of(trouble) == kind })
+      == rules.has_trouble((old self).steel(id), work, kind)
+  }
+
   at = @positions.get(id) else return if @left_out.has(id) { [] } else { [:not_cut] }
   match work {
     :cut(new_id, length) => {

@@ -1,15 +1,19 @@
 // Ties the pieces on the bench to the rules.
 part of cutting
 
-// The bench doesn't tell a piece that wasn't cut from one whose cut couldn't be made.
-spec fn Bench.holds(self, id: PieceId, steel: rules.Steel) -> Bool {
-  at = @positions.get(id) else return steel is :not_cut | :lost
-  @pieces.get(at) is some(piece) and State.exists(piece).steel() == steel
+spec fn Bench.steel(self, id: PieceId) -> rules.Steel {
+  if @positions.get(id) is some(at) and @pieces.get(at) is some(piece) {
+    State.exists(piece).steel()
+  } else if @left_out.has(id) {
+    :lost
+  } else {
+    :not_cut
+  }
 }
 
 spec fn Bench.has_done(self, steps: [Step], saw: Length) -> Bool {
   @has_own_positions()
-    and every id: PieceId { @holds(id, rules.steel_after(steps, saw, @bar_length, id)) }
+    and every id: PieceId { @steel(id) == steel_after(steps, saw, @bar_length, id) }
 }
 
 spec fn Bench.has_own_positions(self) -> Bool {
