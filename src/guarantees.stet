@@ -219,3 +219,53 @@ spec fn is_cut_safely(made: Made, steps: [Step], at: Int) -> Bool {
 spec fn destroys(step: Step, piece: Int) -> Bool {
   step.action is :use(used, :run(method)) and used == piece and method.effect is :destroys
 }
+
+// A named list never looks better than its branch is. It comes with no problem only if the branch
+// has none, and then it has every cut.
+pub proof fn named_list_hides_nothing(of: Plan, bar: Length, given: [named.Lines]) {
+  claim if named.branch(of, given) returns branch
+      and cutting.carry_out(branch.steps, bar, of.saw) returns bench {
+    total = branch.steps.count(step => step.action is :use(_, :cut(_, _)))
+    bench.left_out.size == total - bench.rows.size
+      and bench.problems.is_empty() == is_clear(branch.steps, of.saw, bar)
+      and if bench.problems.is_empty() { bench.rows.size == total }
+  }
+
+  if named.branch(of, given) returns branch
+      and cutting.carry_out(branch.steps, bar, of.saw) returns bench {
+    apart.on_every_branch(of, rules.outcomes_when(of, 0, 0, branch.failing))
+    cuts_made_are_safe(branch.steps, of.saw, bar, of.names.size)
+    prove if bench.problems.first() is some(problem) {
+      checker.is_reported(bench.problems, Issue {
+        line: problem.line,
+        piece: problem.piece,
+        kind: kind_of(problem.trouble),
+      })
+    }
+  }
+}
+
+// On any branch, the rest of the bar counts as destroyed if and only if a destructive test is run
+// on it while it can still be used.
+pub proof fn destroyed_bar_is_not_left(
+  of: Plan,
+  bar: Length,
+  outcomes: [Outcome],
+  steps: List<Step>,
+) {
+  require steps == steps_taken(of, outcomes)
+
+  claim if cutting.carry_out(steps, bar, of.saw) returns bench {
+    bench.pieces.first() is some(rest)
+      and (rest.spent is some(:destroyed(_))) == destroys_bar(steps, of.saw, bar)
+  }
+
+  apart.on_every_branch(of, outcomes)
+  bar_ends_destroyed(steps, of.saw, bar, of.names.size)
+}
+
+spec fn destroys_bar(steps: [Step], saw: Mm, bar: Mm) -> Bool {
+  any at, step in steps {
+    destroys(step, plan.bar) and steel_after(steps[..at], saw, bar, plan.bar) is :usable(_, _)
+  }
+}

@@ -175,3 +175,14 @@ proof fn usable_was_never_destroyed(steps: [Step], saw: Mm, bar: Mm, piece: Int,
     usable_was_never_destroyed(steps[..steps.size - 1], saw, bar, piece, count)
   }
 }
+
+proof fn bar_ends_destroyed(steps: [Step], saw: Mm, bar: Mm, count: Int) {
+  require are_pieces_apart(steps, count)
+  claim (steel_after(steps, saw, bar, plan.bar) is :destroyed) == destroys_bar(steps, saw, bar)
+
+  if steps.size > 0 {
+    earlier = steps[..steps.size - 1]
+    bar_ends_destroyed(earlier, saw, bar, count)
+    prove every at in 0..steps.size { earlier[..at] == steps[..at] }
+  }
+}
