@@ -180,9 +180,5 @@ proof fn bar_ends_destroyed(steps: [Step], saw: Mm, bar: Mm, count: Int) {
   require are_pieces_apart(steps, count)
   claim (steel_after(steps, saw, bar, plan.bar) is :destroyed) == destroys_bar(steps, saw, bar)
 
-  if steps.size > 0 {
-    earlier = steps[..steps.size - 1]
-    bar_ends_destroyed(earlier, saw, bar, count)
-    prove every at in 0..steps.size { earlier[..at] == steps[..at] }
-  }
+  if steps.size > 0 { bar_ends_destroyed(steps[..steps.size - 1], saw, bar, count) }
 }
