@@ -57,6 +57,8 @@ expect_run 0 "Shortest bar: 409992 mm."
 expect_run 1 "The plan has 1 problem." --bar 409991.999
 expect_run 0 "409992 mm = 349995 mm in pieces" --failed "$(every_failure)"
 expect_run 1 "29.998 mm left of the bar" --bar 409991.999 --failed "$(every_failure)"
+expect_run 1 "Incomplete. Cuts left out: 19999 of 20000." --bar 20 --failed "$(every_failure)"
+[ "$(tail -n 20000 out | head -n 1)" = "Problems on this branch:" ]
 
 write_plan 500 nested
 expect_run 0 "Shortest bar: 18121.75 mm."
