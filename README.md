@@ -190,12 +190,17 @@ With `--failed`, whether or not the plan passes:
 - The list has just that branch's cuts, in order, each with its line, parent, length and condition.
   A cut is left out if and only if its parent is too short, spent or not there. So none is from a
   destroyed specimen.
+- The cuts in the list and those counted as left out add up to all of that branch's cuts.
+- The problems under the list have a line, a piece and a kind if and only if that branch has that
+  problem. So there are none just when the branch works.
 - If that branch has no problem of its own, none of its cuts is left out. But a whole list doesn't
   show that the branch works, since a piece in it may not suit its test.
 
 Each cut, treatment and test:
 - At a cut, the piece, the remainder and the saw loss add up exactly to the original length. The
   same holds for the whole bar, once all the cuts of a cutting list have been made.
+- On any branch, the rest of the bar counts as destroyed if and only if a destructive test is run on
+  it before it's spent. Saying so in the closing line, with that test and its line, is only tested.
 - A piece starts with exactly the treatments that its parent had at the cut, and never loses one.
 - A destructive test leaves its piece spent, and every cut, treatment or test of a spent piece is
   refused and changes nothing.
@@ -214,6 +219,11 @@ Each cut, treatment and test:
 - That `--failed` accepts every right set of numbers, names the lowest wrong one, changes no text
   above the list, and warns of cuts that are left out. Also that the command prints the list for the
   named branch and the checked bar, and not for others.
+- What's printed under a named list's heading: the "Incomplete" line, `No cuts.`, and the branch's
+  problems, each once, in order and with its own figures. These and every list's closing line are
+  compared with the model, on thousands of random plans.
+- Which comments and ranges are refused. The tests try labels with every printable ASCII mark, and
+  every short name made of a letter, a digit, `-` and `.`.
 - Reading plans and the command line, refusing lengths whose sum overflows, the words and figures
   that are printed, and which exit code each outcome gets.
 - That the program doesn't panic or hang. The proofs are about the runs that finish.
