@@ -79,7 +79,7 @@ fn exit_saying(exit: Exit, message: Str) -> u8 {
   io.report(exit.code, "steelplan: {system.unquoted_line(message)}")
 }
 
-fn main() -> u8 {
+pub fn main() -> u8 {
   // Once a review has found problems, or has failed, the command never exits with 0.
   claim every review(_, _, _) returned reviewed { result != 0 or reviewed.exit is :works }
   claim if review failed _ { result == 2 }

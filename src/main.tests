@@ -4,14 +4,11 @@ import tasks
 import server/scenarios { CommandResult, run_command, write_file }
 import ./cases { Kind, kind_of }
 import ./checker { Problem }
+import ./command/tool { refusal, run_plan, with_tool }
 import ./length { Mm, show }
 import ./model
 import ./plan { Plan, Work }
-import ./samples { sample }
-
-const retest = "cut 100 mm from b as x; run pull on x; if failed; cut 100 mm from b as y; end"
-
-fn with_tool(scene: fn()) { scenarios.run(main, autostart: false, scene) }
+import ./samples { acceptance, coupon_plan, mistakes, retest, sample, test_t, with_blanks }
 
 test "a plan that works" with scenarios {
   with_tool(() => {
@@ -115,10 +112,6 @@ test "a blank keeps its length whatever bar is checked" with scenarios {
   })
 }
 
-fn refusal(message: Str) -> CommandResult {
-  CommandResult { exit_code: 2, stderr: "steelplan: {message}\n" }
-}
-
 test "input that can't be checked exits with 2" with scenarios {
   with_tool(() => {
     write_file("binary", [u8(0xff)])
@@ -137,10 +130,6 @@ test "input that can't be checked exits with 2" with scenarios {
     }
   })
 }
-
-const acceptance: [u8] = embed "../examples/acceptance.plan"
-const with_blanks: [u8] = embed "../examples/blanks.plan"
-const mistakes: [u8] = embed "../examples/mistakes.plan"
 
 test "the examples" with scenarios {
   with_tool(() => {
@@ -219,36 +208,6 @@ test "a damaged plan is checked or refused, with no panic or hang" (damages: Lis
     (review(text, none, []).output.size catch parser.Invalid(_) { 0 }) catch blanks.Unused(_) { 0 }
   })
 }
-
-// A semicolon in the plan stands for a line break.
-fn run_plan(arguments: Str, text: Str) -> CommandResult {
-  run_command(arguments, input: text.replace(";", "\n"))
-}
-
-const coupon_plan = """
-  saw 3 mm
-  bar sample
-  treatments normalized
-  test tensile; length 250 mm; condition normalized; destroys; end
-  test charpy; length 55 mm; condition normalized; destroys; end
-  cut enough from sample as coupon
-  apply normalized to coupon
-  cut 250 mm from coupon as t1
-  run tensile on t1
-  if failed
-    cut 250 mm from coupon as t2, t3
-    run tensile on t2, t3
-    if failed
-      stop
-    end
-  end
-  cut 55 mm from coupon as c1, c2, c3
-  run charpy on c1, c2, c3
-  if failed
-    cut 55 mm from coupon as c4, c5, c6
-    run charpy on c4, c5, c6
-  end
-  """
 
 test "a coupon holds all of its retests, and a short bar doesn't shrink it" with scenarios {
   expected = """
@@ -779,8 +738,6 @@ test "a '#' hides neither the bar's length nor a line's other pieces" with scena
     expect refused.stderr.starts_with("steelplan: line {line}: ")
   })
 }
-
-const test_t = "test t; length at least 100 mm; condition any; destroys; end"
 
 test "a range isn't counted as one specimen" with scenarios {
   text = "saw 3 mm; bar b; {test_t}; cut 100 mm from b as c1-c3; run t on c1-c3"
