@@ -41,7 +41,7 @@ test "on any branch and with any bar, the model makes the same cuts and has the 
     failing = sketch.random_failures(edit rng)
     expected = sketch.follow(failing, bar_length)
 
-    given = failing.filter_map(line => named.Lines.read("{line}"))
+    given = named.options_naming(failing)
     bench = carry_out(named.branch(parsed, given).steps, bar_length, parsed.saw)
     expect expected.cuts == bench.rows.map(
       row => (

@@ -26,7 +26,7 @@ fn list_random_branch(seed: Int) -> Listed? {
   bar = PositiveLength(Mm(1 + rng.below(40)))
   failing = sketch.random_failures(edit rng)
 
-  given = (failing.map(line => "{line}") + ["none"]).filter_map(text => named.Lines.read(text))
+  given = named.options_naming(failing)
   from_heading = review(sketch.text(), bar, given).output.cut_text("\nCutting list when ").1
   text = from_heading?.cut('\n').1 else panic("the list has no heading")
   Listed { text, sketch, bar, branch: sketch.follow(failing, bar) }
@@ -87,10 +87,10 @@ test "--failed changes nothing above the list, nor the exit code" {
     var sketch = model.random_sketch_with_blanks(edit rng)
     _ = sketch.size_blanks() catch _ { continue }
     bar = PositiveLength.of(Mm(rng.below(60)))
-    given = sketch.random_failures(edit rng).map(line => "{line}") + ["none"]
+    given = named.options_naming(sketch.random_failures(edit rng))
 
     plain = review(sketch.text(), bar, [])
-    picked = review(sketch.text(), bar, given.filter_map(text => named.Lines.read(text)))
+    picked = review(sketch.text(), bar, given)
     expect picked.exit == plain.exit and plain.warning is none
     expect picked.output.starts_with(
       plain.output.cut_text("\nLine  Piece").0 + "\nCutting list when "

@@ -5,6 +5,11 @@ import ./samples { sample }
 
 fn lines(text: Str) -> Lines { Lines.read(text) else panic("it's well formed") }
 
+// The uses of `--failed` that name these lines. The last is `none`, so there's always at least one.
+pub fn options_naming(failing: [Int]) -> List<Lines> {
+  failing.map(line => lines("{line}")) + [lines("none")]
+}
+
 test "the lines are 'none', or whole numbers with commas between them" {
   expect lines("none").numbers.is_empty()
   expect lines("26,017,00,100").numbers == ["26", "17", "0", "100"]
@@ -42,7 +47,7 @@ test "the branch is the model's, or else the lowest wrong number is" {
       if sketch.lines[at] is :run(_, _) or rng.below(40) == 0 { failing.push(101 + at) }
     }
 
-    given = failing.map(line => lines("{line}"))
+    given = options_naming(failing)
     reached = sketch.follow(failing, 0).reached.map(use => use.line)
     wrong =
       failing.filter(line => not reached.has(line) or sketch.lines[line - 101] is not :run(_, _))

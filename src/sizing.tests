@@ -1,5 +1,4 @@
 import random
-import ./cases
 import ./model
 import ./parser
 import ./samples { sample }
@@ -74,18 +73,17 @@ test "lengths that overflow are refused" {
   expect shortest("cut 9000000000000000 mm from b as x, y") fails TooLong { line: 101 }
 }
 
-// The troubles that the bar itself has, on any branch of the model.
-fn troubles_of_bar(sketch: model.Sketch, bar: Mm) -> List<cases.Kind> {
-  findings = sketch.every_branch(bar).flat_map(branch => branch.findings)
-  findings.filter(((use, _)) => use.piece == 0).map(((_, trouble)) => cases.kind_of(trouble))
+// The model's branches on which the bar itself runs short.
+fn short_branches(sketch: model.Sketch, bar: Mm) -> List<model.Branch> {
+  sketch.every_branch(bar).filter(branch => branch.runs_short_of(0))
 }
 
 test "in the model, the shortest bar never runs out, and a hair less does" (seed: u64) {
   var rng = random.new(seed)
   sketch = model.random_sketch(edit rng)
   bar = shortest_bar(parser.parse(sketch.text()))
-  expect not troubles_of_bar(sketch, bar).has(:shortage)
-  expect troubles_of_bar(sketch, bar - 0.001).has(:shortage)
+  expect short_branches(sketch, bar).is_empty()
+  expect not short_branches(sketch, bar - 0.001).is_empty()
 }
 
 // Compares a random plan's worst branch with the model's, and returns the tests that fail on it.
@@ -93,15 +91,7 @@ fn compare_worst_branch(seed: u64) -> List<Int> {
   var rng = random.new(seed)
   sketch = model.random_sketch(edit rng)
   parsed = parser.parse(sketch.text())
-  branches = sketch.every_branch(shortest_bar(parsed) - 0.001)
-  of_bar = branches.map(branch => {
-    branch.findings.filter(((use, _)) => use.piece == 0).map(((_, it)) => cases.kind_of(it))
-  })
-
-  var short = List<List<Int>>()
-  for index, kinds in of_bar {
-    if kinds.has(:shortage) { short.push(branches[index].failing) }
-  }
+  short = short_branches(sketch, shortest_bar(parsed) - 0.001).map(branch => branch.failing)
 
   // Of those that run short, this one passes at the first test where it differs from any other.
   expected = short.min_by(failing => failing.map(line => -line)) else panic("none runs short")
