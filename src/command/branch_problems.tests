@@ -195,3 +195,47 @@ test "a skipped piece is a problem on the named branch, and one that couldn't be
     expect run_command("- --failed none", input: text).stdout.ends_with(expected)
   })
 }
+
+test "the list goes on after a cut from a piece that was skipped" with scenarios {
+  text = """
+    saw 3 mm
+    bar b
+    test t; length at least 100 mm; condition any; destroys; end
+    cut 100 mm from b as x
+    run t on x
+    if failed
+      cut 150 mm from b as y
+    end
+    cut 100 mm from y as z
+    run t on z
+    cut 100 mm from b as w
+    """
+  expected = """
+    line 13: can't cut z from y: it is cut at line 11, which is skipped
+      when t passes at line 9
+
+    The plan has 1 problem.
+    Shortest bar: 356 mm.
+    Worst branch: t fails at line 9. Any other test passes.
+
+    Cutting list when every test passes:
+    Incomplete. Cuts left out: 1 of 3.
+    Line  Piece  From  Length   Saw    Left  Condition
+       8  x      b     100 mm  3 mm  253 mm  untreated
+      15  w      b     100 mm  3 mm  150 mm  untreated
+
+    356 mm = 200 mm in pieces + 6 mm lost to the saw + 150 mm left of the bar
+
+    Problems on this branch:
+    line 13: can't cut z from y: it is cut at line 11, which is skipped
+
+    """
+  with_tool(() => {
+    expect run_plan("- --failed none", text) == CommandResult {
+      exit_code: 1,
+      stdout: expected,
+      stderr: "steelplan: the list leaves out 1 cut that can't be made on this branch, "
+        + "starting with z at line 13\n",
+    }
+  })
+}

@@ -201,3 +201,48 @@ test "--failed is refused for a wrong number or a malformed list, and is in the 
     expect run_command("--help").stdout.contains("--failed LINES")
   })
 }
+
+test "--failed follows a retest inside an 'else'" with scenarios {
+  text = """
+    saw 3 mm
+    bar b
+    test hardness; length at least 20 mm; condition any; harmless; end
+    run hardness on b
+    if failed
+      run hardness on b
+      if failed
+        stop
+      else
+        cut 90 mm from b as p
+      end
+    else
+      run hardness on b
+      if failed
+        cut 30 mm from b as q
+        cut 20 mm from q as r
+        run hardness on r
+      else
+        cut 40 mm from b as s
+      end
+    end
+    cut 25 mm from b as last
+    """
+  expected = """
+    The plan works on every branch.
+    Shortest bar: 118 mm.
+    Worst branch: hardness fails at line 8. Any other test passes.
+
+    Cutting list when hardness fails at line 17, and hardness fails at line 21:
+    Line  Piece  From  Length   Saw   Left  Condition
+      19  q      b      30 mm  3 mm  85 mm  untreated
+      20  r      q      20 mm  3 mm   7 mm  untreated
+      26  last   b      25 mm  3 mm  57 mm  untreated
+
+    118 mm = 52 mm in pieces + 9 mm lost to the saw + 57 mm left of the bar
+
+    """
+  with_tool(() => {
+    expect run_plan("- --failed 21 --failed none --failed 017", text)
+      == CommandResult { stdout: expected }
+  })
+}

@@ -70,3 +70,75 @@ test "comments and names that only come close to those are accepted" with scenar
     expect run_plan("-", text) == CommandResult { stdout: expected }
   })
 }
+
+test "a point is a decimal point, and the last --bar counts, even as 1e3" with scenarios {
+  text = """
+    saw 3 mm
+    bar b 20 mm
+    cut at least 1.200 mm from b as spare
+    cut 100 mm from b as x
+    """
+  expected = """
+    The plan works on every branch.
+    Shortest bar: 104.2 mm. The 1000 mm bar has 895.8 mm to spare.
+    Worst branch: every test passes.
+    Blank spare at line 3: 1.2 mm, its stated minimum.
+
+    Line  Piece  From  Length   Saw      Left  Condition
+       3  spare  b     1.2 mm  3 mm  995.8 mm  untreated
+       4  x      b     100 mm  3 mm  892.8 mm  untreated
+
+    1000 mm = 101.2 mm in pieces + 6 mm lost to the saw + 892.8 mm left of the bar
+
+    """
+  with_tool(() => {
+    expect run_plan("- --bar 50 --bar 1e3", text) == CommandResult { stdout: expected }
+  })
+}
+
+test "a forgotten inner 'end' is blamed on the outer 'if failed'" with scenarios {
+  text = """
+    saw 3 mm
+    bar b
+    test t; length at least 100 mm; condition any; destroys; end
+    cut 100 mm from b as x
+    run t on x
+    if failed
+      cut 100 mm from b as y
+      run t on y
+      if failed
+        stop
+    end
+    cut 100 mm from b as z
+    run t on z
+    """
+  with_tool(() => {
+    expect run_plan("-", text) == refusal("line 10: this 'if failed' has no 'end'")
+  })
+}
+
+test "a file may have a byte order mark, CR LF and letters that aren't ASCII" with scenarios {
+  text = """
+    saw 3.175 mm
+    bar Stab
+    treatments geglüht
+    cut 55 mm from Stab as Stück
+    apply geglüht to Stab
+
+    """
+  expected = """
+    The plan works on every branch.
+    Shortest bar: 58.176 mm.
+    Worst branch: every test passes.
+
+    Line  Piece  From  Length       Saw      Left  Condition
+       4  Stück  Stab   55 mm  3.175 mm  0.001 mm  untreated
+
+    58.176 mm = 55 mm in pieces + 3.175 mm lost to the saw + 0.001 mm left of the bar
+
+    """
+  with_tool(() => {
+    write_file("heat.plan", "\u{feff}" + text.replace("\n", "\r\n"))
+    expect run_command("heat.plan") == CommandResult { stdout: expected }
+  })
+}

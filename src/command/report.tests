@@ -131,3 +131,80 @@ test "a test of a bar that's destroyed, used up or run out doesn't change the cl
       .contains("lost to the saw + {ending}\n")
   })
 }
+
+test "a piece inherits what a test left on its parent, and no later treatment" with scenarios {
+  text = """
+    saw 3 mm
+    bar b
+    treatments bent, aged
+    test bend; length 150 to 200 mm; condition untreated; leaves bent; end
+    test charpy; length 55 mm; condition untreated; condition bent, aged; destroys; end
+    cut 150 mm from b as x
+    run bend on x
+    cut 55 mm from x as before
+    apply aged to x
+    cut 55 mm from x as after
+    run charpy on before, after
+    """
+  expected = """
+    line 20: can't run charpy on before: it is bent, and has to be untreated, or bent then aged
+
+    The plan has 1 problem.
+    Shortest bar: 150 mm.
+    Worst branch: every test passes.
+
+    """
+  with_tool(() => {
+    expect run_plan("-", text) == CommandResult { exit_code: 1, stdout: expected }
+  })
+}
+
+test "of two branches that need the whole bar, the worst passes sooner" with scenarios {
+  text = """
+    saw 0 mm
+    bar b
+    test hardness; length at least 20 mm; condition any; harmless; end
+    run hardness on b
+    if failed
+      cut 50 mm from b as x
+      stop
+    end
+    run hardness on b
+    if failed
+      cut 25 mm from b as y, z
+    end
+    """
+  expected = """
+    The plan works on every branch.
+    Shortest bar: 50 mm. The 50 mm bar has 0 mm to spare.
+    Worst branch: hardness fails at line 13. Any other test passes.
+
+    Line  Piece  From  Length   Saw   Left  Condition
+      15  y      b      25 mm  0 mm  25 mm  untreated
+      15  z      b      25 mm  0 mm   0 mm  untreated
+
+    50 mm = 50 mm in pieces + 0 mm lost to the saw + 0 mm left of the bar
+
+    """
+  with_tool(() => {
+    expect run_plan("- --bar 50", text) == CommandResult { stdout: expected }
+  })
+}
+
+test "a report with no cuts has no closing line, though the bar is destroyed" with scenarios {
+  text = """
+    saw 3 mm
+    bar b 250 mm
+    test t; length at least 100 mm; condition any; destroys; end
+    run t on b
+    """
+  expected = """
+    The plan works on every branch.
+    Shortest bar: 100 mm. The 250 mm bar has 150 mm to spare.
+    Worst branch: every test passes.
+
+    """
+  with_tool(() => {
+    expect run_plan("-", text) == CommandResult { stdout: expected }
+  })
+}
