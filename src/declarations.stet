@@ -43,6 +43,17 @@ pub fn Declarations.treatments_in(self, list: [Str]) -> History {
   names
 }
 
+// A bar with no length is checked at its shortest, so `bar heat # 4471 150 mm` could pass though
+// 150 mm is too short.
+pub fn refuse_hidden_bar_length(line: [Str], comment: Str) {
+  if line is ["bar", _] and comment.chars.any(c => c.is_digit()) {
+    fail mistake(
+      "this comment has a digit, so it may hide the bar's length: "
+        + "write 'bar NAME LENGTH mm' before the '#', or put the comment on a line of its own"
+    )
+  }
+}
+
 pub fn Declarations.add_line(edit self, line: [Str]) {
   if @draft.take() is some(draft) { return @add_to_test(draft, line) }
 

@@ -1,9 +1,10 @@
+import ./comments
 import ./words { Mistake }
 
 // Semicolons stand for line breaks.
 fn declare(text: Str) -> Declarations {
   var declared = Declarations.new()
-  for line in text.split(';') { declared.add_line(words.of_line(line)) }
+  for line in text.split(';') { declared.add_line(comments.split(line).words) }
   declared
 }
 

@@ -1,5 +1,6 @@
 // Turns a plan's text into steps. It refuses what's wrong on its face, such as an unknown name, and
 // leaves what depends on a piece's state to the checker.
+import ./comments
 import ./declarations { Declarations }
 import ./length { PositiveLength }
 import ./plan { Action, Blank, PieceId, Plan, Step }
@@ -24,7 +25,7 @@ pub fn parse(text: Str) -> Plan {
   var parser = Parser {}
   lines = text.lines()
   for index, line in lines {
-    parser.add_line(words.of_line(line), index + 1) catch e {
+    parser.read_line(line, index + 1) catch e {
       fail Invalid { line: index + 1, message: e.message }
     }
   }
@@ -44,6 +45,12 @@ fn Parser.finish(self) -> Plan {
   bar = @declared.bar else fail mistake("the plan needs a 'bar' line")
   if @steps.is_empty() { fail mistake("the plan has no steps") }
   Plan.new(saw, bar.length, @pieces.keys(), @steps, @blanks)
+}
+
+fn Parser.read_line(edit self, text: Str, number: Int) {
+  line = comments.split(text)
+  declarations.refuse_hidden_bar_length(line.words, line.comment)
+  @add_line(line.words, number)
 }
 
 fn Parser.add_line(edit self, line: [Str], number: Int) {

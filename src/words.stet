@@ -7,47 +7,6 @@ pub data Mistake { message: Text }
 
 pub fn mistake(message: Str) -> Mistake { Mistake { message } }
 
-// Returns the words that come before any comment.
-pub fn of_line(line: Str) -> List<Str> {
-  if unicode.trim(line).chars.any(is_line_break) {
-    fail mistake("there is another kind of line break in this line: end each line with LF or CR LF")
-  }
-
-  (before, after) = line.cut('#')
-  words = before.words().list()
-  comment = after else return words
-  if may_be_label(before, comment) {
-    fail mistake(
-      "a name can't have a '#' in it: write it like 's-A', "
-        + "or to start a comment, put a space after the '#'"
-    )
-  }
-
-  if words is ["bar", _] and comment.chars.any(c => c.is_digit()) {
-    fail mistake(
-      "this comment has a digit, so it may hide the bar's length: "
-        + "write 'bar NAME LENGTH mm' before the '#', or put the comment on a line of its own"
-    )
-  }
-
-  words
-}
-
-// An editor may start a new line at these, so a comment that ran past one could hide a step.
-fn is_line_break(c: Char) -> Bool {
-  c is '\r' | '\u{b}' | '\u{c}' | '\u{85}' | '\u{2028}' | '\u{2029}'
-}
-
-// Whether the '#' between these may label a specimen, as in `t#a` or `s #A`. To take that for a
-// comment would drop the rest of a list without a word.
-fn may_be_label(before: Str, after: Str) -> Bool {
-  next = after.chars.first() else return false
-  if before.is_blank() or after[0].is_space() { return false }
-
-  // A space that isn't ASCII doesn't end a word, so it's only enough if the '#' isn't inside one.
-  not (next.is_space() and before[before.size - 1].is_space())
-}
-
 // A name starts with a letter, so that a misplaced length can't be taken for one.
 pub fn name(word: Str) -> Text {
   chars = word.char_list()
@@ -101,8 +60,6 @@ pub fn positive_length(word: Str) -> PositiveLength {
   PositiveLength.of(length_or_zero(word)) else fail mistake("this length has to be more than 0 mm")
 }
 
-expect of_line("  cut\t5 mm# five") == ["cut", "5", "mm"]
-expect of_line("  #1 is the first") == []
 expect names(["a,b", ",", "Stück-1.2"]) == ["a", "b", "Stück-1.2"]
 expect names(["a", "b"]) fails Mistake { .. }
 expect names(["a,"]) fails Mistake { .. }
