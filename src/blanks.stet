@@ -1,6 +1,7 @@
 // Gives each blank its length. After that it's a piece like any other.
 part proofs/blanks
 
+import ./branches { Reach }
 import ./length { Mm, PositiveLength }
 import ./plan { Outcome, PieceId, Plan }
 import ./sizing { Stock }
@@ -75,23 +76,15 @@ fn refuse_unused(of: Plan) fails Unused {
 
 // Whether some branch from the stock's start cuts from it or tests it.
 fn is_used(of: Plan, stock: Stock) -> Bool {
-  // For each arm that this step is in, whether such a branch is passing over it. None is for the
-  // arms that the cut itself is in, so those have no item until their `else`.
-  var is_reached = true, passing_over = List<Bool>()
-  for at in stock.start..of.steps.size {
-    match of.steps[at].action {
-      :use(piece, work) => if is_reached and piece == stock.piece and work is not :treat(_) {
-        return true
-      }
-      :if_failed(_) => passing_over.push(is_reached)
-      :otherwise => {
-        other = passing_over.pop() == true
-        passing_over.push(is_reached)
-        is_reached = other
-      }
-      :end => if passing_over.pop() == true { is_reached = true }
-      :stop => is_reached = false
+  var reach = Reach.new()
+  for step in of.steps[stock.start..] {
+    if reach.is_reached
+        and step.action is :use(piece, :cut(_, _) | :run(_))
+        and piece == stock.piece {
+      return true
     }
+
+    reach.advance(step.action, :both)
   }
 
   false
