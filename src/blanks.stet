@@ -78,13 +78,12 @@ fn refuse_unused(of: Plan) fails Unused {
 fn is_used(of: Plan, stock: Stock) -> Bool {
   var reach = Reach.new()
   for step in of.steps[stock.start..] {
-    if reach.is_reached
-        and step.action is :use(piece, :cut(_, _) | :run(_))
-        and piece == stock.piece {
-      return true
+    match step.action {
+      :use(piece, work) => if reach.is_reached and piece == stock.piece and work is not :treat(_) {
+        return true
+      }
+      else => reach.advance(step.action, :both)
     }
-
-    reach.advance(step.action, :both)
   }
 
   false

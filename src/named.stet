@@ -1,5 +1,6 @@
 // Finds the branch that `--failed` names.
-import ./plan { Outcome, Plan, Step }
+import ./branches { Branch, Walk }
+import ./plan { Plan }
 import ./rules { follow, outcomes_when, steps_taken }
 
 // The numbers are kept as digits with no leading zeros, since a wrong one may not fit in an Int.
@@ -27,13 +28,6 @@ pub Lines is FromText {
   }
 }
 
-// The `failing` lines may include tests with no `if failed`.
-pub data Branch { failing: Set<Int>, steps: List<Step> }
-
-pub fn Branch.failures(self) -> List<Outcome> {
-  @failing.keys().sorted().map(test_line => Outcome { test_line, failed: true })
-}
-
 // The lowest number that isn't that of a `run` line on the branch.
 pub data WrongLine { number: Text }
 
@@ -59,40 +53,43 @@ pub fn branch(of: Plan, given: [Lines]) -> Branch fails WrongLine {
 
   numbers = given.flat_map(lines => lines.numbers)
   failing = Set.of(numbers.filter_map(number => number.to_int()))
-  steps = steps_when(of, failing)
+  found = branch_when(of, failing)
 
-  reached = Set.of(steps.filter(step => step.action is :use(_, :run(_))).map(step => step.line))
+  runs = found.steps.filter(step => step.action is :use(_, :run(_)))
+  reached = Set.of(runs.map(step => step.line))
   wrong = numbers.filter(number => not (number.to_int() is some(line) and reached.has(line)))
   if wrong.min_by(number => (number.size, number[..])) is some(lowest) {
     fail WrongLine { number: lowest }
   }
 
   prove every line in reached {
-    any step in steps { step.line == line and step.action is :use(_, :run(_)) }
+    any step in found.steps { step.line == line and step.action is :use(_, :run(_)) }
   }
 
-  Branch { failing, steps }
+  found
 }
 
-// The cuts, treatments and tests that are reached if the tests on these lines fail, and no others.
-fn steps_when(of: Plan, failing: Set<Int>) -> List<Step> {
+// The branch on which the tests on these lines fail, and no others.
+fn branch_when(of: Plan, failing: Set<Int>) -> Branch {
   spec taken = steps_taken(of, outcomes_when(of, 0, 0, failing))
 
-  claim result == taken
+  claim result.steps == taken and identical(result.failing, failing)
 
-  var steps = List<Step>(), depth = 0
+  var walk = Walk.new(of.steps.size)
   for at, step in of.steps {
-    invariant depth >= 0
-      and follow(of, at, depth, outcomes_when(of, at, depth, failing), steps) == taken
+    invariant walk.is_under_way()
+    invariant taken == follow(
+      of,
+      at,
+      walk.depth(),
+      outcomes_when(of, at, walk.depth(), failing),
+      walk.branch.steps,
+    )
 
-    match step.action {
-      :use(_, _) => if depth == 0 { steps.push(step) }
-      :if_failed(test_line) => if depth > 0 or not failing.has(test_line) { depth += 1 }
-      :otherwise => if depth <= 1 { depth = 1 - depth }
-      :end => if depth > 0 { depth -= 1 }
-      :stop => if depth == 0 { break }
-    }
+    walk.advance(step, step.action is :if_failed(test_line) and failing.has(test_line))
+    if walk.has_stopped { break }
   }
 
-  steps
+  // The walk has only seen the failures of tests that have an `if failed`.
+  Branch { ..walk.finish(), failing }
 }

@@ -3,6 +3,7 @@
 // Nor does length help once a test has destroyed the piece, so the steps after that don't count.
 part proofs/sizing
 
+import ./branches { Branch, Walk }
 import ./length { Length, Mm, PositiveLength, hair }
 import ./plan { Outcome, PieceId, Plan, Step, Work, depth_after }
 import ./rules { Results, follow }
@@ -96,9 +97,12 @@ fn needs(of: Plan, stock: Stock) -> Needs fails TooLong {
       is_need(of, stock.piece, at, beyond.size - level, later)
     }
 
+    // Most steps use other pieces, and it's quicker to pass over those before the match.
     step = of.steps[at]
+    if step.action is :use(piece, _) and piece != stock.piece { continue }
+
     match step.action {
-      :use(piece, work) => if piece == stock.piece {
+      :use(_, work) => {
         need = need_before(work, of.saw, need) else fail TooLong { line: step.line }
       }
       :if_failed(_) => {
@@ -126,11 +130,6 @@ fn need_before(work: Work, saw: Length, after: Length) -> Length? {
   }
 }
 
-// One way through a plan: the outcome at each `if failed` that it reaches, and the steps it takes.
-pub data Branch { outcomes: List<Outcome> = [], steps: List<Step> = [] }
-
-pub fn Branch.failures(self) -> List<Outcome> { @outcomes.filter(outcome => outcome.failed) }
-
 // Returns a branch, from the stock's start on, that needs all of its least length.
 pub fn worst_branch(of: Plan, stock: Stock) -> Branch fails TooLong {
   claim if succeeds {
@@ -154,41 +153,40 @@ pub fn worst_branch(of: Plan, stock: Stock) -> Branch fails TooLong {
 
   // This is what remains of a piece that's a hair too short, until it runs out.
   var left = Length.of(need.at_start - hair)
-  var branch = Branch {}, depth = 0
+  var walk = Walk.new(of.steps.size)
   for at in stock.start..of.steps.size {
-    invariant depth >= 0 and has_led_to(of, stock, branch, at, depth)
+    invariant walk.is_under_way() and has_led_to(of, stock, walk.branch, at, walk.depth())
 
     // A test only fails where passing would get through with that length.
-    invariant are_failures_needed(of, stock, shorter, branch.outcomes)
+    invariant are_failures_needed(of, stock, shorter, walk.branch.outcomes)
     invariant match left {
       some(now) =>
-        shorter >= 0 and left_by(branch.steps, of.saw, stock.piece, shorter) == :remaining(now)
-      none => shorter < 0 or left_by(branch.steps, of.saw, stock.piece, shorter) is :ran_short
+        shorter >= 0 and left_by(walk.branch.steps, of.saw, stock.piece, shorter) == :remaining(now)
+      none => shorter < 0 or left_by(walk.branch.steps, of.saw, stock.piece, shorter) is :ran_short
     }
 
-    invariant if left is some(now) { not is_enough(of, stock.piece, at, depth, now) }
+    invariant if left is some(now) { not is_enough(of, stock.piece, at, walk.depth(), now) }
 
     step = of.steps[at]
+    var failed = false
     match step.action {
-      :use(piece, work) => if depth == 0 {
-        branch.steps.push(step)
-        if piece == stock.piece and left is some(now) { left = left_after(work, of.saw, now) }
+      _ if not walk.reach.is_reached => {}
+      :use(piece, work) => if piece == stock.piece and left is some(now) {
+        left = left_after(work, of.saw, now)
       }
-      :if_failed(test_line) if depth == 0 => {
+      :if_failed(test_line) => {
         failed = left is some(now) and now >= need.on_pass[at]
-        proof takes_outcome(of, stock, shorter, branch, at, Outcome { test_line, failed })
-        branch.outcomes.push(Outcome { test_line, failed })
-        if not failed { depth = 1 }
+        proof takes_outcome(of, stock, shorter, walk.branch, at, Outcome { test_line, failed })
       }
-      :if_failed(_) => depth += 1
-      :otherwise => if depth <= 1 { depth = 1 - depth }
-      :end => if depth > 0 { depth -= 1 }
-      :stop => if depth == 0 { break }
+      :otherwise | :end | :stop => {}
     }
+
+    walk.advance(step, failed)
+    if walk.has_stopped { break }
   }
 
-  proof no_less_will_do(of, stock, shorter, branch.outcomes)
-  branch
+  proof no_less_will_do(of, stock, shorter, walk.branch.outcomes)
+  walk.finish()
 }
 
 pub spec fn are_failures_needed(of: Plan, stock: Stock, shorter: Mm, outcomes: [Outcome]) -> Bool {

@@ -65,7 +65,9 @@ test "a cut piece is sized over the branches that go on from its cut" {
   parsed = parser.parse(sample(steps.join(";")))
   x = Stock { piece: 1, start: 3 }
   expect least_length(parsed, x) == 60
-  expect worst_branch(parsed, x).outcomes == [Outcome { test_line: 104, failed: true }]
+  worst = worst_branch(parsed, x)
+  expect worst.failures() == [Outcome { test_line: 104, failed: true }]
+  expect worst.steps.map(step => step.line) == [104, 106, 111, 112]
 }
 
 test "lengths that overflow are refused" {
