@@ -23,6 +23,11 @@ pub spec fn State.steel(self) -> Steel {
   }
 }
 
+// A piece that isn't there has no steel.
+pub fn State.length(self) -> Mm {
+  if self is :exists(piece) { piece.length } else { 0 }
+}
+
 // The piece is in this state on every branch that has these outcomes.
 pub data Case { state: State, route: List<Outcome> = [] }
 
@@ -41,8 +46,8 @@ pub fn kind_of(trouble: Trouble) -> Kind {
   }
 }
 
-// What a step did with a piece. Only a cut makes a `new_piece`.
-pub data Worked { troubles: List<Trouble> = [], new_piece: State = :lost }
+// What a step did with a piece. Only a cut makes a `new_piece`, or has a `saw_loss`.
+pub data Worked { troubles: List<Trouble> = [], new_piece: State = :lost, saw_loss: Length = 0 }
 
 pub fn State.work(edit self, work: Work, saw: Length, line: Int) -> Worked {
   // No step of any kind gets to use a spent piece, or to make a new one from it.
@@ -65,7 +70,7 @@ pub fn State.work(edit self, work: Work, saw: Length, line: Int) -> Worked {
   match work {
     :cut(_, length) => {
       cut = piece.cut(length, saw, line) catch fault { return Worked { troubles: [:unfit(fault)] } }
-      Worked { new_piece: :exists(cut.piece) }
+      Worked { new_piece: :exists(cut.piece), saw_loss: cut.saw_loss }
     }
     :treat(treatment) => {
       piece.treat(treatment) catch fault { return Worked { troubles: [:unfit(fault)] } }
@@ -250,10 +255,6 @@ fn extremes(alike: [Case]) -> List<Case> {
   if longest != shortest { kept.push(alike[longest]) }
   if different is some(other) and other != longest { kept.push(alike[other]) }
   kept
-}
-
-fn State.length(self) -> Mm {
-  if self is :exists(piece) { piece.length } else { 0 }
 }
 
 fn have_different_pasts(a: State, b: State) -> Bool {

@@ -184,7 +184,7 @@ pub proof fn no_shorter_blank_will_do(written: Plan, at: Size, shorter: Positive
 // The list for a named branch, whether or not the plan passes.
 pub proof fn named_list_can_be_followed(of: Plan, bar: Length, given: [named.Lines]) {
   claim if named.branch(of, given) returns branch
-      and cutting.carry_out(branch.steps, bar, of.saw) returns bench {
+      and cutting.carry_out(of, branch.steps, bar) returns bench {
     listed = bench.rows.map(row => row.made())
     listed == rules.cuts_made(branch.steps, of.saw, bar)
       and is_safe_list(listed, branch.steps, of.saw, bar)
@@ -224,15 +224,15 @@ spec fn destroys(step: Step, piece: Int) -> Bool {
 // has none, and then it has every cut.
 pub proof fn named_list_hides_nothing(of: Plan, bar: Length, given: [named.Lines]) {
   claim if named.branch(of, given) returns branch
-      and cutting.carry_out(branch.steps, bar, of.saw) returns bench {
+      and cutting.carry_out(of, branch.steps, bar) returns bench {
     total = branch.steps.count(step => step.action is :use(_, :cut(_, _)))
-    bench.left_out.size == total - bench.rows.size
+    bench.left_out().size == total - bench.rows.size
       and bench.problems.is_empty() == is_clear(branch.steps, of.saw, bar)
       and if bench.problems.is_empty() { bench.rows.size == total }
   }
 
   if named.branch(of, given) returns branch
-      and cutting.carry_out(branch.steps, bar, of.saw) returns bench {
+      and cutting.carry_out(of, branch.steps, bar) returns bench {
     apart.on_every_branch(of, rules.outcomes_when(of, 0, 0, branch.failing))
     cuts_made_are_safe(branch.steps, of.saw, bar, of.names.size)
     prove if bench.problems.first() is some(problem) {
@@ -255,9 +255,8 @@ pub proof fn destroyed_bar_is_not_left(
 ) {
   require steps == steps_taken(of, outcomes)
 
-  claim if cutting.carry_out(steps, bar, of.saw) returns bench {
-    bench.pieces.first() is some(rest)
-      and (rest.spent is some(:destroyed(_))) == destroys_bar(steps, of.saw, bar)
+  claim if cutting.carry_out(of, steps, bar) returns bench {
+    (bench.rest_of_bar().spent is some(:destroyed(_))) == destroys_bar(steps, of.saw, bar)
   }
 
   apart.on_every_branch(of, outcomes)

@@ -60,11 +60,11 @@ fn review(text: Str, bar: PositiveLength?, failed: [named.Lines]) -> Reviewed {
   var warning: Text? = none
   if not failed.is_empty() {
     branch = named.branch(plan, failed)
-    bench = cutting.carry_out(branch.steps, bar_length, plan.saw)
+    bench = cutting.carry_out(plan, branch.steps, bar_length)
     output.add("\n{reporter.cutting_list_when(branch.failures(), bench)}")
     warning = reporter.cuts_left_out(bench)
   } else if problems.is_empty() {
-    bench = cutting.carry_out(worst.steps, bar_length, plan.saw)
+    bench = cutting.carry_out(plan, worst.steps, bar_length)
     if bench.problems.first() is some(problem) {
       panic("the checker passed line {problem.line}, which has a problem")
     }

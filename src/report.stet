@@ -76,10 +76,11 @@ pub fn Reporter.cutting_list_when(self, failures: [Outcome], bench: Bench) -> Te
   results = if failures.is_empty() { "every test passes" } else { @route(failures) }
   var text = "Cutting list when {results}:\n"
 
-  total = bench.rows.size + bench.left_out.size
+  left_out = bench.left_out().size
+  total = bench.rows.size + left_out
   if total == 0 { text.add("No cuts.\n") }
-  if not bench.left_out.is_empty() {
-    text.add("Incomplete. Cuts left out: {bench.left_out.size} of {total}.\n")
+  if left_out > 0 {
+    text.add("Incomplete. Cuts left out: {left_out} of {total}.\n")
   }
 
   if not bench.rows.is_empty() { text.add(@cutting_list(bench)) }
@@ -104,8 +105,8 @@ pub fn Reporter.cutting_list(self, bench: Bench) -> Text {
   }
 
   cuts = unicode.format_table(rows, [:right, :left, :left, :right, :right, :right, :left])
-  in_pieces = bench.pieces[1..].sum(piece => Mm(piece.length))
-  rest = bench.pieces[0]
+  in_pieces = bench.length_in_pieces()
+  rest = bench.rest_of_bar()
   fate = if rest.spent is some(:destroyed(line)) { @destroyed_at(line) } else { "left of the bar" }
   "{cuts}\n{show(bench.bar_length)} = {show(in_pieces)} in pieces + {show(bench.saw_loss)} lost to the saw"
     + " + {show(rest.length)} {fate}\n"
@@ -113,10 +114,10 @@ pub fn Reporter.cutting_list(self, bench: Bench) -> Text {
 
 // The warning for standard error, if the list is incomplete.
 pub fn Reporter.cuts_left_out(self, bench: Bench) -> Text? {
-  cuts = bench.left_out
-  piece = try cuts.keys().first()
+  cuts = bench.left_out()
+  piece = try cuts.first()
   "the list leaves out {cuts.size.with_noun("cut", "cuts")} that can't be made on this branch, "
-    + "starting with {@names[piece]} at line {cuts[piece]}"
+    + "starting with {@names[piece]} at line {@cut_line[piece]}"
 }
 
 fn condition(history: History) -> Text {
