@@ -3,8 +3,7 @@ import cli
 import io
 import system
 import ./blanks
-import ./checker
-import ./cutting
+import ./findings
 import ./length { PositiveLength }
 import ./named
 import ./parser
@@ -44,35 +43,15 @@ fn review(text: Str, bar: PositiveLength?, failed: [named.Lines]) -> Reviewed {
   }
 
   plan = blanks.sized(parser.parse(text))
-  shortest = sizing.shortest_bar(plan)
-  given = bar else plan.bar_length
-  bar_length = given else shortest
-  problems = checker.check(plan, bar_length)
-  worst = sizing.worst_branch(plan, sizing.whole_bar)
+  found = findings.check(plan, bar)
+  list = found.cutting_list(plan, failed)
 
   reporter = Reporter.new(plan)
-  summary = report.summary(problems.size, shortest, given)
-    + reporter.worst_branch(worst.failures())
-    + blanks.explain(plan).map(blank => reporter.blank(blank)).join("")
-  var output = problems.map(problem => reporter.problem(problem)).join("")
-  output.add(if problems.is_empty() { summary } else { "\n{summary}" })
-
-  var warning: Text? = none
-  if not failed.is_empty() {
-    branch = named.branch(plan, failed)
-    bench = cutting.carry_out(plan, branch.steps, bar_length)
-    output.add("\n{reporter.cutting_list_when(branch.failures(), bench)}")
-    warning = reporter.cuts_left_out(bench)
-  } else if problems.is_empty() {
-    bench = cutting.carry_out(plan, worst.steps, bar_length)
-    if bench.problems.first() is some(problem) {
-      panic("the checker passed line {problem.line}, which has a problem")
-    }
-
-    if not bench.rows.is_empty() { output.add("\n{reporter.cutting_list(bench)}") }
+  Reviewed {
+    exit: if found.problems.is_empty() { :works } else { :has_problems },
+    output: reporter.report(found, list),
+    warning: if list is some(:named(_, bench)) { reporter.cuts_left_out(bench) } else { none },
   }
-
-  Reviewed { exit: if problems.is_empty() { :works } else { :has_problems }, output, warning }
 }
 
 fn exit_saying(exit: Exit, message: Str) -> u8 {

@@ -4,6 +4,7 @@ import ./blanks { Explained }
 import ./cases { Trouble }
 import ./checker { Problem }
 import ./cutting { Bench }
+import ./findings { CuttingList, Findings }
 import ./length { Length, Mm, show }
 import ./piece { History }
 import ./plan { Outcome, PieceId, Plan }
@@ -18,6 +19,36 @@ pub fn Reporter.new(of: Plan) -> Reporter {
   }
 
   Reporter { names: of.names, test_at, cut_line }
+}
+
+// All that goes to standard output. Its sections have an empty line between them.
+pub fn Reporter.report(self, found: Findings, list: CuttingList?) -> Text {
+  var text = @problems(found.problems)
+  add_section(edit text, @summary(found))
+  match list {
+    none => {}
+    some(:worst(bench)) => {
+      add_section(edit text, @table_of_cuts(bench))
+      add_section(edit text, @closing_line(bench))
+    }
+    some(:named(failures, bench)) => {
+      add_section(edit text, @list_heading(failures, bench) + @table_of_cuts(bench))
+      add_section(edit text, @closing_line(bench))
+      add_section(edit text, @branch_problems(bench))
+    }
+  }
+
+  text
+}
+
+// A section with nothing to say is left out.
+fn add_section(edit text: Text, section: Str) {
+  if not text.is_empty() and not section.is_empty() { text.add("\n") }
+  text.add(section)
+}
+
+fn Reporter.problems(self, problems: [Problem]) -> Text {
+  problems.map(problem => @problem(problem)).join("")
 }
 
 pub fn Reporter.problem(self, problem: Problem) -> Text {
@@ -57,12 +88,34 @@ fn Reporter.route(self, route: [Outcome]) -> Text {
   outcomes.join(", and ")
 }
 
-pub fn Reporter.worst_branch(self, failures: [Outcome]) -> Text {
+fn Reporter.summary(self, found: Findings) -> Text {
+  verdict(found.problems.size)
+    + shortest_bar(found.shortest_bar, found.given_bar)
+    + @worst_branch(found.worst.failures())
+    + found.blanks.map(blank => @blank(blank)).join("")
+}
+
+fn verdict(problem_count: Size) -> Text {
+  if problem_count == 0 { return "The plan works on every branch.\n" }
+  "The plan has {problem_count.with_noun("problem", "problems")}.\n"
+}
+
+fn shortest_bar(shortest: Length, given: Length?) -> Text {
+  margin = match given {
+    none => ""
+    some(bar) if bar < shortest => " The {show(bar)} bar is {show(shortest - bar)} too short."
+    some(bar) => " The {show(bar)} bar has {show(bar - shortest)} to spare."
+  }
+
+  "Shortest bar: {show(shortest)}.{margin}\n"
+}
+
+fn Reporter.worst_branch(self, failures: [Outcome]) -> Text {
   if failures.is_empty() { return "Worst branch: every test passes.\n" }
   "Worst branch: {@route(failures)}. Any other test passes.\n"
 }
 
-pub fn Reporter.blank(self, blank: Explained) -> Text {
+fn Reporter.blank(self, blank: Explained) -> Text {
   reason = match blank.reason {
     :minimum => "its stated minimum"
     :needed(failures) if failures.is_empty() => "needed when every later test passes"
@@ -72,7 +125,8 @@ pub fn Reporter.blank(self, blank: Explained) -> Text {
   "Blank {@names[blank.piece]} at line {blank.line}: {show(blank.length)}, {reason}.\n"
 }
 
-pub fn Reporter.cutting_list_when(self, failures: [Outcome], bench: Bench) -> Text {
+// Says which branch a named list is for, and whether any of its cuts are missing.
+fn Reporter.list_heading(self, failures: [Outcome], bench: Bench) -> Text {
   results = if failures.is_empty() { "every test passes" } else { @route(failures) }
   var text = "Cutting list when {results}:\n"
 
@@ -83,14 +137,12 @@ pub fn Reporter.cutting_list_when(self, failures: [Outcome], bench: Bench) -> Te
     text.add("Incomplete. Cuts left out: {left_out} of {total}.\n")
   }
 
-  if not bench.rows.is_empty() { text.add(@cutting_list(bench)) }
-
-  if not bench.problems.is_empty() { text.add("\nProblems on this branch:\n") }
-  for problem in bench.problems { text.add(@problem(problem)) }
   text
 }
 
-pub fn Reporter.cutting_list(self, bench: Bench) -> Text {
+fn Reporter.table_of_cuts(self, bench: Bench) -> Text {
+  if bench.rows.is_empty() { return "" }
+
   var rows: List<List<Text>> = [["Line", "Piece", "From", "Length", "Saw", "Left", "Condition"]]
   for row in bench.rows {
     rows.push([
@@ -104,12 +156,22 @@ pub fn Reporter.cutting_list(self, bench: Bench) -> Text {
     ])
   }
 
-  cuts = unicode.format_table(rows, [:right, :left, :left, :right, :right, :right, :left])
-  in_pieces = bench.length_in_pieces()
+  unicode.format_table(rows, [:right, :left, :left, :right, :right, :right, :left])
+}
+
+// Accounts for the whole bar. A list with no table has no closing line either.
+fn Reporter.closing_line(self, bench: Bench) -> Text {
+  if bench.rows.is_empty() { return "" }
+
   rest = bench.rest_of_bar()
   fate = if rest.spent is some(:destroyed(line)) { @destroyed_at(line) } else { "left of the bar" }
-  "{cuts}\n{show(bench.bar_length)} = {show(in_pieces)} in pieces + {show(bench.saw_loss)} lost to the saw"
-    + " + {show(rest.length)} {fate}\n"
+  "{show(bench.bar_length)} = {show(bench.length_in_pieces())} in pieces"
+    + " + {show(bench.saw_loss)} lost to the saw + {show(rest.length)} {fate}\n"
+}
+
+fn Reporter.branch_problems(self, bench: Bench) -> Text {
+  if bench.problems.is_empty() { return "" }
+  "Problems on this branch:\n{@problems(bench.problems)}"
 }
 
 // The warning for standard error, if the list is incomplete.
@@ -122,21 +184,4 @@ pub fn Reporter.cuts_left_out(self, bench: Bench) -> Text? {
 
 fn condition(history: History) -> Text {
   if history.is_empty() { "untreated" } else { history.join(" then ") }
-}
-
-// `given` is the length of the bar that was checked, if that wasn't the shortest.
-pub fn summary(problem_count: Size, shortest: Length, given: Length?) -> Text {
-  verdict = if problem_count == 0 {
-    "The plan works on every branch."
-  } else {
-    "The plan has {problem_count.with_noun("problem", "problems")}."
-  }
-
-  margin = match given {
-    none => ""
-    some(bar) if bar < shortest => " The {show(bar)} bar is {show(shortest - bar)} too short."
-    some(bar) => " The {show(bar)} bar has {show(bar - shortest)} to spare."
-  }
-
-  "{verdict}\nShortest bar: {show(shortest)}.{margin}\n"
 }
