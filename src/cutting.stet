@@ -6,7 +6,7 @@ import ./checker { Problem, is_reported }
 import ./length { Length, Mm }
 import ./piece { Piece }
 import ./plan { PieceId, Plan, Step, Work }
-import ./rules { Issue, Made, cuts_made, meets, steel_after }
+import ./rules { Issue, Made, cut_count, cuts_made, meets, steel_after }
 
 // `left` is what remains of the parent after the cut.
 pub data Row {
@@ -103,8 +103,6 @@ pub fn carry_out(of: Plan, steps: [Step], bar_length: Length) -> Bench {
 
   bench
 }
-
-spec fn cut_count(steps: [Step]) -> Int { steps.count(step => step.action is :use(_, :cut(_, _))) }
 
 fn Bench.new(bar_length: Length, piece_count: Size) -> Bench {
   var states = List<State>.filled(piece_count, :not_cut)

@@ -181,13 +181,12 @@ pub proof fn no_shorter_blank_will_do(written: Plan, at: Size, shorter: Positive
   }
 }
 
-// The list for a named branch, whether or not the plan passes.
+// A named list has just the cuts that its branch can make, and none is from a destroyed specimen.
 pub proof fn named_list_can_be_followed(of: Plan, bar: Length, given: [named.Lines]) {
   claim if named.branch(of, given) returns branch
       and cutting.carry_out(of, branch.steps, bar) returns bench {
     listed = bench.rows.map(row => row.made())
-    listed == rules.cuts_made(branch.steps, of.saw, bar)
-      and is_safe_list(listed, branch.steps, of.saw, bar)
+    listed == rules.cuts_made(branch.steps, of.saw, bar) and is_safe_list(listed, branch.steps)
   }
 
   if named.branch(of, given) returns branch {
@@ -196,15 +195,11 @@ pub proof fn named_list_can_be_followed(of: Plan, bar: Length, given: [named.Lin
   }
 }
 
-// Each cut is one of the steps, and no test before it has destroyed its parent. None is missing,
-// unless these very steps have an issue.
-spec fn is_safe_list(listed: [Made], steps: [Step], saw: Mm, bar: Mm) -> Bool {
-  (every made in listed {
+// Each cut is one of the steps, and no test before it has destroyed its parent.
+spec fn is_safe_list(listed: [Made], steps: [Step]) -> Bool {
+  every made in listed {
     any at in 0..steps.size { is_cut_safely(made, steps, at) }
-  })
-    and if is_clear(steps, saw, bar) {
-      listed.size == steps.count(step => step.action is :use(_, :cut(_, _)))
-    }
+  }
 }
 
 spec fn is_cut_safely(made: Made, steps: [Step], at: Int) -> Bool {
@@ -225,7 +220,7 @@ spec fn destroys(step: Step, piece: Int) -> Bool {
 pub proof fn named_list_hides_nothing(of: Plan, bar: Length, given: [named.Lines]) {
   claim if named.branch(of, given) returns branch
       and cutting.carry_out(of, branch.steps, bar) returns bench {
-    total = branch.steps.count(step => step.action is :use(_, :cut(_, _)))
+    total = rules.cut_count(branch.steps)
     bench.left_out().size == total - bench.rows.size
       and bench.problems.is_empty() == is_clear(branch.steps, of.saw, bar)
       and if bench.problems.is_empty() { bench.rows.size == total }
@@ -233,8 +228,7 @@ pub proof fn named_list_hides_nothing(of: Plan, bar: Length, given: [named.Lines
 
   if named.branch(of, given) returns branch
       and cutting.carry_out(of, branch.steps, bar) returns bench {
-    apart.on_every_branch(of, rules.outcomes_when(of, 0, 0, branch.failing))
-    cuts_made_are_safe(branch.steps, of.saw, bar, of.names.size)
+    clear_steps_lose_no_cut(branch.steps, of.saw, bar)
     prove if bench.problems.first() is some(problem) {
       checker.is_reported(bench.problems, Issue {
         line: problem.line,

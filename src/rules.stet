@@ -107,6 +107,11 @@ pub spec fn steel_after(steps: [Step], saw: Mm, bar: Mm, piece: Int) -> Steel {
   }
 }
 
+// How many cuts these steps ask for, whether or not they can be made.
+pub spec fn cut_count(steps: [Step]) -> Int {
+  steps.count(step => step.action is :use(_, :cut(_, _)))
+}
+
 // A cut that was made, with the new piece as it was then.
 pub spec data Made { line: Int, piece: Int, parent: Int, steel: Steel }
 

@@ -152,16 +152,25 @@ proof fn blank_lasts(
 
 proof fn cuts_made_are_safe(steps: [Step], saw: Mm, bar: Mm, count: Int) {
   require are_pieces_apart(steps, count)
-  claim is_safe_list(rules.cuts_made(steps, saw, bar), steps, saw, bar)
+  claim is_safe_list(rules.cuts_made(steps, saw, bar), steps)
 
   if steps.last() is some(last) {
     earlier = steps[..steps.size - 1]
     cuts_made_are_safe(earlier, saw, bar, count)
-
-    if is_clear(steps, saw, bar) { none_is_lost(steps, saw, bar) }
     if last.action is :use(parent, :cut(_, _)) {
       usable_was_never_destroyed(earlier, saw, bar, parent, count)
     }
+  }
+}
+
+proof fn clear_steps_lose_no_cut(steps: [Step], saw: Mm, bar: Mm) {
+  claim if is_clear(steps, saw, bar) {
+    rules.cuts_made(steps, saw, bar).size == rules.cut_count(steps)
+  }
+
+  if steps.size > 0 and is_clear(steps, saw, bar) {
+    clear_steps_lose_no_cut(steps[..steps.size - 1], saw, bar)
+    none_is_lost(steps, saw, bar)
   }
 }
 
