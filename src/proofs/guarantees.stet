@@ -1,4 +1,4 @@
-// Follows one piece along a branch that has no issue.
+// The lemmas for the guarantees, most of which go along a branch one step at a time.
 part of guarantees
 
 proof fn has_no_trouble(of: Plan, bar: Mm, outcomes: [Outcome], at: Int) {
@@ -17,10 +17,6 @@ proof fn has_no_trouble(of: Plan, bar: Mm, outcomes: [Outcome], at: Int) {
   shorten(steps, of.saw, bar, at + 1)
   last_is_fine(steps[..at + 1], of.saw, bar)
   none_is_lost(steps[..at], of.saw, bar)
-}
-
-spec fn is_clear(steps: [Step], saw: Mm, bar: Mm) -> Bool {
-  every issue: Issue { not meets(steps, saw, bar, issue) }
 }
 
 proof fn shorten(steps: [Step], saw: Mm, bar: Mm, size: Int) {
