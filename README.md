@@ -1,93 +1,66 @@
 # steelplan
 
-Checks a steel laboratory's test plan before the bar is cut. It tracks each piece's length and
-treatments through every branch of retests, reports each step that's given a spent or unsuitable
-piece, and works out the shortest bar that covers the worst branch. It also works out how long
-each blank has to be.
+A steel laboratory cuts one sample bar into pieces for its tests, and a test that fails may call for
+more pieces. steelplan checks the plan for that work before the bar is cut. It reports each step
+that could get a spent or unsuitable piece, and finds the shortest bar that's enough whichever tests
+fail.
 
-    stet build
-    tmp/main examples/acceptance.plan              # works, so it prints a cutting list
-    tmp/main examples/acceptance.plan --bar 850    # would a shorter bar do?
-    tmp/main examples/blanks.plan                  # how long does each blank have to be?
-    tmp/main examples/blanks.plan --failed 23      # what do I cut, now that line 23 has failed?
-    tmp/main examples/mistakes.plan
+## A first plan
+This plan, examples/retest.plan, tests one specimen, and then two more if the first one fails.
 
-The last of those prints:
-
-    line 15: can't run tensile on t1: it was destroyed by tensile at line 13
-      when tensile fails at line 13
-    line 20: can't run tensile on t2: it is annealed, and has to be untreated
-      when tensile fails at line 13
-    line 22: can't cut t4 from sample: it is 31 mm long, and has to be at least 120 mm
-      when tensile fails at line 20
-
-    The plan has 3 problems.
-    Shortest bar: 489 mm. The 400 mm bar is 89 mm too short.
-    Worst branch: tensile fails at line 20. Any other test passes.
-
-Give `-` to read the plan from standard input. The exit code is 0 if the plan works on every branch,
-1 if it has problems, 2 if it or the command line can't be read, and 3 if the output was lost.
-A closed pipe ends it with 141, as usual.
-
-A cutting list closes by accounting for the whole bar. The last part is "left of the bar", unless a
-test on the listed branch destroys the bar itself. A test of a bar that's already destroyed, used up
-or run out changes nothing there.
-
-    400 mm = 100 mm in pieces + 3 mm lost to the saw + 297 mm destroyed by t at line 10
-
-## The cutting list for the results that really came
-The usual cutting list is for the bar's worst branch, and only for a plan that works. For another
-branch, give `--failed` the numbers of the `run` lines that failed, as in `--failed 23,32`, or give
-`--failed none`. Every other test passes. Order and repeats make no difference, and a `run` line
-with no `if failed` may be given too.
-
-The rest of the report and the exit code stay the same. The list is for the bar that was checked,
-and blanks keep their lengths. It comes under a heading, and is `No cuts.` if the branch has none:
-
-    Cutting list when tensile fails at line 23, and charpy fails at line 32:
-
-It's printed even if the plan has problems, since a bar that's too short for the worst branch may do
-for yours. If your own branch has a cut from a piece that's too short, destroyed or not there, the
-list leaves it out and goes on. Standard error says so, and so does a line straight under the
-heading, which counts pieces and gives the branch's total last:
-
-    Incomplete. Cuts left out: 5 of 6.
-
-A cut that's left out may still fit. A piece that was too short for one cut gives no later ones,
-even shorter ones, since you have to choose which test gets its steel.
-
-If your branch has problems, the output ends with all of them, even those already shown above. They
-come in the order that the branch meets them, a piece's length before its condition, and with this
-branch's own lengths, histories and lines. Steps on a piece that couldn't be cut aren't checked.
-
-    Problems on this branch:
-    line 19: can't run t on z: it is w, and has to be untreated
-
-Each number has to be that of a `run` line which the branch reaches. Otherwise there's no report,
-the lowest wrong number is named on standard error, and the exit code is 2.
-
-## Writing a plan
-Declarations come first, and then steps, one to a line. `# ` starts a comment. Indentation is up to
-you. Lengths are in millimetres, with up to three decimals.
-
-    saw 3 mm                        # what each cut loses
-    bar sample 400 mm               # leave out the length to check the shortest bar
-    treatments quenched, tempered, bent
+    saw 3 mm
+    bar sample 400 mm
 
     test tensile
       length 120 mm
-      condition quenched, tempered
+      condition untreated
       destroys
     end
 
-    apply quenched to sample
-    apply tempered to sample
     cut 120 mm from sample as t1
     run tensile on t1
     if failed
       cut 120 mm from sample as t2, t3
       run tensile on t2, t3
     end
+
+Build the program, and give it the plan:
+
+    stet build
+    tmp/main examples/retest.plan
+
+It prints this report:
+
+    The plan works on every branch.
+    Shortest bar: 366 mm. The 400 mm bar has 34 mm to spare.
+    Worst branch: tensile fails at line 11. Any other test passes.
+
+    Line  Piece  From    Length   Saw    Left  Condition
+      10  t1     sample  120 mm  3 mm  277 mm  untreated
+      13  t2     sample  120 mm  3 mm  154 mm  untreated
+      13  t3     sample  120 mm  3 mm   31 mm  untreated
+
+    400 mm = 360 mm in pieces + 9 mm lost to the saw + 31 mm left of the bar
+
+A *branch* is one way through the plan, which depends on the tests that fail. The *worst branch* is
+the one that needs the longest bar, and the table is its *cutting list*. Each row gives a piece, what
+the saw took, and what's left of the steel that it was cut from. The closing line accounts for the
+whole bar. If a test destroys the bar itself, that line ends with words such as "destroyed by tensile
+at line 16" in place of "left of the bar".
+
+There are longer plans in examples/. acceptance.plan has heat treatments, blanks.plan has the program
+work out some lengths, and mistakes.plan has three problems.
+
+## Writing a plan
+A plan has its declarations first, and then its steps, one to a line. Lengths are in millimetres,
+with up to three decimals. A point is always a decimal point, so `1.200 mm` is 1.2 mm.
+
+| Declaration | Meaning |
+|-|-|
+| `saw 3 mm` | Gives the length that each cut loses. |
+| `bar NAME 400 mm` | Names the bar. If you leave out its length, the shortest bar is checked. |
+| `treatments quenched, tempered, bent` | Names the treatments that the plan uses, if it has any. |
+| `test NAME` ... `end` | Describes a kind of test. |
 
 A test has to say all three of these:
 
@@ -107,9 +80,15 @@ A test has to say all three of these:
 | `if failed` ... `else` ... `end` | Branches on the `run` line just above. The `else` is optional, and branches can nest. |
 | `stop` | Ends this branch, as when the heat is rejected. |
 
+Indentation is ignored, so a forgotten inner `end` is blamed on the outer `if failed`. Look for the
+place where it's really missing, since adding it at the bottom makes a different plan.
+
+A piece is *spent* once it's destroyed, used up, or found too short for a cut. Any later step on it
+is a problem, and changes nothing, so a test can't destroy a bar that's already spent.
+
 ### Comments and names
-A name can't have a `#` in it. These are refused, since they could hide steel that the plan needs.
-There's then no report, standard error names the line and says what to write, and the exit code is 2.
+`# ` starts a comment, and a name can't have a `#` in it. The forms below are refused, with advice on
+what to write, since they could hide steel that the plan needs.
 
 | Refused | Example | Write instead |
 |-|-|-|
@@ -121,10 +100,10 @@ That doesn't catch every slip. `as s # 1, s # 2` still cuts one piece, named `s`
 piece too, since it's a single name, as `H4471-2` and `a1-b2` are.
 
 ### Blanks
-A blank goes through the furnace with the steel for its retests, so it's cut before their results
-are known. It gets the least length that's enough whichever tests fail after its cut, and from then
-on it's a piece like any other. It may come from the bar, a piece or another blank, and may be cut
-inside a retest.
+A *blank* is a piece whose length the program works out. It goes through the furnace with the steel
+for its retests, so it's cut before their results are known. It gets the least length that's enough
+whichever tests fail after its cut, and from then on it's a piece like any other. It may come from
+the bar, a piece or another blank, and may be cut inside a retest.
 
     cut enough from sample as coupon
     apply quenched to coupon
@@ -136,7 +115,8 @@ inside a retest.
       run tensile on t2, t3
     end
 
-That coupon is 366 mm long. The report has a line for each blank, as these for examples/blanks.plan:
+With a 3 mm saw, that coupon is 366 mm long. The report has a line for each blank, such as these for
+examples/blanks.plan:
 
     Blank spare at line 18: 300 mm, its stated minimum.
     Blank coupon at line 19: 1104 mm, needed when tensile fails at line 23.
@@ -145,89 +125,99 @@ That coupon is 366 mm long. The report has a line for each blank, as these for e
 "Worst branch" and the cutting list are still the bar's, so they may not show a blank's retests.
 Use `--failed` to list those.
 
-If no branch from an `enough` blank's cut either cuts from it or tests it, the plan is refused with
-exit code 2. Use `at least` for a spare.
+If no branch from an `enough` blank's cut either cuts from it or tests it, the plan is refused. Use
+`at least` for a spare.
+
+## Options
+    tmp/main PLAN [--bar MM] [--failed LINES]
+
+Give `-` as the plan to read it from standard input.
+
+| Exit code | Meaning |
+|-|-|
+| 0 | The plan works on every branch. |
+| 1 | The plan has problems. |
+| 2 | The plan or the command line was refused. There's no report, and standard error says why, with the line of any mistake in the plan. |
+| 3 | The output was lost. A closed pipe gives 141 instead, as usual. |
+
+### Checking another bar
+`--bar` checks a bar of that many millimetres in place of the plan's. If you give it more than once,
+the last one counts. It also takes forms such as `1e3` and `+900`, which a plan doesn't. With
+`--bar 300`, the first plan has a problem, so it gets no cutting list:
+
+    line 13: can't cut t3 from sample: it is 54 mm long, and has to be at least 120 mm
+      when tensile fails at line 11
+
+    The plan has 1 problem.
+    Shortest bar: 366 mm. The 300 mm bar is 66 mm too short.
+    Worst branch: tensile fails at line 11. Any other test passes.
+
+### Listing the cuts for the results that really came
+To get the list for any branch, give `--failed` the numbers of the `run` lines that failed, as in
+`--failed 23,32`, or give `--failed none`. Every other test passes. Order and repeats make no
+difference. Each number has to be that of a `run` line which the branch reaches, with or without an
+`if failed`. Otherwise the command is refused, and names the lowest wrong number.
+
+The rest of the report and the exit code stay the same. The list is for the bar that was checked, and
+blanks keep their lengths. It says `No cuts.` if the branch has none. It's printed even if the plan
+has problems, since a bar that's too short for the worst branch may do for yours. With
+`--bar 300 --failed 11`, the first plan's report ends like this:
+
+    Cutting list when tensile fails at line 11:
+    Incomplete. Cuts left out: 1 of 3.
+    Line  Piece  From    Length   Saw    Left  Condition
+      10  t1     sample  120 mm  3 mm  177 mm  untreated
+      13  t2     sample  120 mm  3 mm   54 mm  untreated
+
+    300 mm = 240 mm in pieces + 6 mm lost to the saw + 54 mm left of the bar
+
+    Problems on this branch:
+    line 13: can't cut t3 from sample: it is 54 mm long, and has to be at least 120 mm
+
+The list leaves out a cut from a piece that's too short, spent or not there, and goes on. Standard
+error says so, and so does the "Incomplete" line, which counts pieces. A cut that's left out may
+still fit. A piece that was too short for one cut gives no later ones, even shorter ones, since you
+have to choose which test gets its steel.
+
+All of your branch's problems come last, even those already shown above. They're in the order that
+the branch meets them, a piece's length before its condition, and have that branch's own lengths,
+histories and lines. Steps on a piece that couldn't be cut aren't checked, here or in the rest of the
+report.
 
 ## What's proved
-The proofs cover the answers that are worked out once a plan and its options have been read and
-accepted. Reading those, handing them to the checker, deciding what to refuse, and printing the
-answers are only tested. src/rules.stet says what a branch is and what each step does, and
-src/guarantees.stet says what can't happen in a plan that passes.
+The proofs cover the answers that are worked out once a plan and its options have been accepted.
+src/rules.stet says what a branch is and what each step does, and src/guarantees/ builds on that.
 
-A piece is *spent* once it's destroyed, used up, or found too short for a cut. In that last case it
-still has steel, but nothing more is cut from it, even a shorter piece that would fit.
-
-Blanks:
-- Once a blank has been cut, it never runs short, on any branch. Its parent may still be too short
-  to cut it from, which is reported as a problem.
-- No blank is shorter than its stated minimum.
-- Unless that minimum sets its length, any shorter blank runs short on the blank's worst branch.
-- Working out the blanks' lengths changes nothing else in the plan. The rules below are about the
-  plan with those lengths.
-
-The verdict and the problems, for any bar:
-- A plan passes if and only if it works on every branch. When it's asked to check a plan, the command
-  exits with 0 only after a check that passed.
-- A line is reported for a piece and a kind of problem if and only if some branch has that problem.
-  The kinds are "not cut", "destroyed", "too little steel", "too long" and "wrong condition". If a
-  cut can't be made, that's the problem, and the missing piece's steps aren't checked on that branch.
-- On every branch of a plan that passes:
-  - No step cuts, treats or tests a destroyed specimen, or cuts a new piece under its name.
-  - A piece has the treatments that its parent had at the cut, and then just its own.
-  - Each test gets a piece with a length and a condition that it accepts.
-
-The shortest bar and the worst branch:
-- With the shortest bar or a longer one, the bar itself never runs short, on any branch, and no
-  problem says that it does. The plan may still have other problems, such as a piece that's cut too
-  short.
-- Any shorter bar runs short on the worst branch, so the plan doesn't pass with it.
-- A worst branch, the bar's or a blank's, is a real branch. A test fails on it only if every branch
-  that passes that test instead, after the same earlier results, needs less of that bar or blank.
-
-With `--failed`, whether or not the plan passes:
-- The verdict is the same as without it.
-- The branch is the one on which just the given lines fail, and each is a `run` line that it reaches.
-- The list has just that branch's cuts, in order, each with its line, parent, length and condition.
-  A cut is left out if and only if its parent is too short, spent or not there. So none is from a
-  destroyed specimen.
-- The cuts in the list and those counted as left out add up to all of that branch's cuts.
-- The problems under the list have a line, a piece and a kind if and only if that branch has that
-  problem. So there are none just when the branch works.
-- If that branch has no problem of its own, none of its cuts is left out. But a whole list doesn't
-  show that the branch works, since a piece in it may not suit its test.
-
-Each cut, treatment and test:
-- At a cut, the piece, the remainder and the saw loss add up exactly to the original length. The
-  same holds for the whole bar, once all the cuts of a cutting list have been made.
-- On any branch, the rest of the bar counts as destroyed if and only if a destructive test is run on
-  it before it's spent. Saying so in the closing line, with that test and its line, is only tested.
-- A piece starts with exactly the treatments that its parent had at the cut, and never loses one.
-- A destructive test leaves its piece spent, and every cut, treatment or test of a spent piece is
-  refused and changes nothing.
-- A test accepts a piece if and only if it isn't spent, and has the right length and condition.
+- **The steel adds up.** At a cut, the piece, the remainder and the saw loss add up exactly to the
+  original length. So does the whole bar after all the cuts of a list. The rest of the bar counts as
+  destroyed just when a destructive test is run on it before it's spent.
+- **The verdict is exact.** A plan passes just when it works on every branch, and a check exits with
+  0 only if it passed. A line is reported for a piece and a kind of problem just when some branch has
+  that problem.
+- **A plan that passes is safe on every branch.** No destroyed specimen is used again. A piece has the
+  treatments that its parent had at the cut, and then just its own. Each test gets a piece with a
+  length and a condition that it accepts.
+- **The shortest bar is the shortest.** It never runs short on any branch, though a piece that's cut
+  from it may. Any shorter bar runs short on the worst branch, so the plan doesn't pass with it.
+- **A blank is just long enough.** Once cut, it never runs short. It's never below its stated minimum,
+  and unless that sets its length, any shorter blank runs short. Working out the blanks changes
+  nothing else in the plan.
+- **A worst branch is a real branch.** A test fails on it only if passing there would need less of
+  that bar or blank.
+- **`--failed` follows the branch that you name,** and doesn't change the verdict. Its list has that
+  branch's cuts, in order, each with its line, parent, length and condition. A cut is left out, and
+  counted as such, just when its parent is too short, spent or not there. The problems under the list
+  are just that branch's, by line, piece and kind. If there are none, no cut is left out.
 
 ## What's only tested
-- The details of a problem: the branch that's named, the lengths, histories and earlier lines that
-  it quotes, which of a line's cuts it's about, and that it's listed just once. On thousands of
-  random plans, a plain model that follows every branch has the same problem on all the branches
-  that fit the report and reach its line.
-- Which plans are refused for an unused blank, and that the report gives each blank in order, with
-  its length and its own worst branch or minimum. These are compared with a model that tries lengths
-  on every branch.
-- That the cutting list has the worst branch's cuts. It's compared with the same model, and so are
-  the Saw and Left columns of a named branch's list.
-- That `--failed` accepts every right set of numbers, names the lowest wrong one, changes no text
-  above the list, and warns of cuts that are left out. Also that the command prints the list for the
-  named branch and the checked bar, and not for others.
-- What's printed under a named list's heading: the "Incomplete" line, `No cuts.`, and the branch's
-  problems, each once, in order and with its own figures. These and every list's closing line are
-  compared with the model, on thousands of random plans.
-- Which comments and ranges are refused. The tests try labels with every printable ASCII mark, and
-  every short name made of a letter, a digit, `-` and `.`.
-- Reading plans and the command line, refusing lengths whose sum overflows, the words and figures
-  that are printed, and which exit code each outcome gets.
-- That the program doesn't panic or hang. The proofs are about the runs that finish.
-- Speed, which was measured by hand. The tests run such plans at these sizes or smaller, untimed.
+- Reading plans and options, deciding what to refuse, printing the answers and choosing among the
+  other exit codes are only tested.
+- The details of a report are compared with a slow, plain model on thousands of random plans. These
+  include the results that are named for a problem, a worst branch or a blank, the figures that a
+  problem quotes, and that it's listed once. They also include which branch and bar a printed list
+  is for, its Saw and Left columns, and its closing line.
+- The proofs are about runs that finish, so it's only tested that the program doesn't panic or hang.
+- Speed was measured by hand. The tests run such plans at these sizes or smaller, untimed.
 
 | Plan | Time |
 |-|-|
@@ -244,4 +234,4 @@ Each cut, treatment and test:
 - The checker panics if the steps that were read include one that no branch reaches, or an `else` or
   `end` that's out of place. The reader refuses such plans first.
 - Before the worst branch's cutting list is printed, that branch is carried out again, which checks
-  each step.
+  each step. As any list is made, each cut is checked to make a piece that wasn't there before.

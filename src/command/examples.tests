@@ -3,6 +3,27 @@ import server/scenarios { CommandResult, run_command, write_file }
 import ../samples { acceptance, mistakes, with_blanks }
 import ./tool { with_tool }
 
+const readme: [u8] = embed "../../README.md"
+const first_plan: [u8] = embed "../../examples/retest.plan"
+
+// Whether README.md has this text as an indented block.
+fn is_in_readme(text: Str) -> Bool {
+  block = text.lines().map(line => if line.is_empty() { "\n" } else { "    {line}\n" })
+  readme.contains("\n\n{block.join("")}\n")
+}
+
+test "the first plan in README.md runs as shown" with scenarios {
+  expect is_in_readme(first_plan.utf8_lossy())
+  with_tool(() => {
+    write_file("plan", first_plan)
+    expect is_in_readme(run_command("plan").stdout)
+    expect is_in_readme(run_command("plan --bar 300").stdout)
+
+    (_, list) = run_command("plan --bar 300 --failed 11").stdout.cut_text("test passes.\n\n")
+    expect list is some(text) and is_in_readme(text)
+  })
+}
+
 test "the examples" with scenarios {
   with_tool(() => {
     write_file("acceptance", acceptance)
