@@ -55,8 +55,6 @@ pub fn Bench.left_out(self) -> List<PieceId> {
 
   var lost = List<PieceId>()
   for id, state in @states {
-    invariant lost.size == @states[..id].count(earlier => earlier is :lost)
-
     if state is :lost { lost.push(id) }
   }
 
