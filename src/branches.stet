@@ -67,6 +67,12 @@ pub fn Branch.failures(self) -> List<Outcome> {
   @failing.keys().sorted().map(test_line => Outcome { test_line, failed: true })
 }
 
+pub spec fn Branch.fails_as_its_outcomes_do(self) -> Bool {
+  every line: Int {
+    @failing.has(line) == any outcome in @outcomes { outcome.failed and outcome.test_line == line }
+  }
+}
+
 // Follows a single branch, and writes it down.
 pub type Walk {
   pub readonly reach: Reach = Reach {},
@@ -74,6 +80,7 @@ pub type Walk {
   // Once this is true, no later step is on the branch.
   pub readonly has_stopped: Bool = false,
 }
+  claim @branch.fails_as_its_outcomes_do()
 
 // Makes room for that many steps.
 pub fn Walk.new(step_count: Size) -> Walk {

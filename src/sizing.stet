@@ -136,6 +136,9 @@ pub fn worst_branch(of: Plan, stock: Stock) -> Branch fails TooLong {
     result.steps == follow(of, stock.start, 0, result.outcomes, [])
   }
 
+  // The tests that it gives as failing are those that fail in its outcomes.
+  claim if succeeds { result.fails_as_its_outcomes_do() }
+
   // Any shorter length runs out on it.
   claim if succeeds and least_length(of, stock) returns least {
     every length: PositiveLength {
