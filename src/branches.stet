@@ -102,17 +102,18 @@ pub inline fn Walk.advance(edit self, step: Step, failed: Bool) {
     }
   }
 
-  match step.action {
-    _ if not @reach.is_reached => {}
-    :use(_, _) => @branch.steps.push(step)
-    :if_failed(test_line) => {
-      if failed { @branch.failing.add(test_line) }
-      @branch.outcomes = proof_only(@branch.outcomes + [Outcome { test_line, failed }])
-    }
-    :otherwise | :end => {}
-    :stop => @has_stopped = true
+  // Most steps use a piece, which makes no difference to what's reached.
+  if step.action is :use(_, _) {
+    if @reach.is_reached { @branch.steps.push(step) }
+    return
   }
 
+  if @reach.is_reached and step.action is :if_failed(test_line) {
+    if failed { @branch.failing.add(test_line) }
+    @branch.outcomes = proof_only(@branch.outcomes + [Outcome { test_line, failed }])
+  }
+
+  if @reach.is_reached and step.action is :stop { @has_stopped = true }
   @reach.advance(step.action, if failed { :on_failure } else { :on_pass })
 }
 

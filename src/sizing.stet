@@ -172,16 +172,13 @@ pub fn worst_branch(of: Plan, stock: Stock) -> Branch fails TooLong {
 
     step = of.steps[at]
     var failed = false
-    match step.action {
-      _ if not walk.reach.is_reached => {}
-      :use(piece, work) => if piece == stock.piece and left is some(now) {
+    if step.action is :use(piece, work) {
+      if piece == stock.piece and walk.reach.is_reached and left is some(now) {
         left = left_after(work, of.saw, now)
       }
-      :if_failed(test_line) => {
-        failed = left is some(now) and now >= need.on_pass[at]
-        proof takes_outcome(of, stock, shorter, walk.branch, at, Outcome { test_line, failed })
-      }
-      :otherwise | :end | :stop => {}
+    } else if step.action is :if_failed(test_line) and walk.reach.is_reached {
+      failed = left is some(now) and now >= need.on_pass[at]
+      proof takes_outcome(of, stock, shorter, walk.branch, at, Outcome { test_line, failed })
     }
 
     walk.advance(step, failed)
