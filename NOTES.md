@@ -41,28 +41,29 @@
 
 ### Problems
 - At the top of the report, a step is shown once for each kind of problem that a piece has there,
-  with one branch that has it. The kinds are not cut, destroyed, too little steel, too long and wrong
-  condition. Each cut on a line counts as a step.
+  with one branch that has it. The kinds are not cut, destroyed, too little steel, too long and
+  wrong condition. Each cut on a line counts as a step.
 - Earlier results that a problem doesn't name make no difference to it, unless they stop the plan
-  before its line. So after `if failed` ... `else`, `stop`, `end`, it doesn't say that the test has to
-  fail. A result that it names may make no difference either, as when a piece has run out at a line
-  with several cuts.
-- After a problem, checking goes on. A test still marks or destroys an unsuitable piece, and its line
-  counts as reached even if the piece couldn't be cut. A short bar hides the reuse of a piece that
-  couldn't be cut, so mending one problem can bring another to light.
+  before its line. So after `if failed` ... `else`, `stop`, `end`, it doesn't say that the test has
+  to fail. A result that it names may make no difference either, as when a piece has run out at a
+  line with several cuts.
+- After a problem, checking goes on. A test still marks or destroys an unsuitable piece, and its
+  line counts as reached even if the piece couldn't be cut. A short bar hides the reuse of a piece
+  that couldn't be cut, so mending one problem can bring another to light.
 
 ### The shortest bar and the blanks
 - The bar's or a blank's need counts only the least that each step needs, and nothing after a test
   that destroys it. If a test then finds it too long, that's reported as a problem.
-- If several branches need all of the bar or the blank, its worst is the one that passes at the first
-  test where they differ. So a test isn't named if passing it can need just as much.
+- If several branches need all of the bar or the blank, its worst is the one that passes at the
+  first test where they differ. So a test isn't named if passing it can need just as much.
 - A blank has one length, for every branch and every bar. No piece with a fixed length grows to hold
   it.
 - The blanks' lines are in the order written, and are printed even if the plan has problems. Each
-  names the failures on that blank's own worst branch, from its cut onwards. If its minimum is as long
-  as its need or longer, it names the minimum instead.
+  names the failures on that blank's own worst branch, from its cut onwards. If its minimum is as
+  long as its need or longer, it names the minimum instead.
 
 ### Cutting lists
 - A list is for the bar that was checked, and gives each piece's condition at its cut.
+- If cuts are left out, standard error gives their count and the first of them, after the report.
 - The steel of a piece that has run out still counts in the closing line.
 - A list with no table has no closing line either, even if a test destroys the bar.

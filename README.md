@@ -43,13 +43,13 @@ It prints this report:
     400 mm = 360 mm in pieces + 9 mm lost to the saw + 31 mm left of the bar
 
 A *branch* is one way through the plan, which depends on the tests that fail. The *worst branch* is
-the one that needs the longest bar, and the table is its *cutting list*. Each row gives a piece, what
-the saw took, and what's left of the steel that it was cut from. The closing line accounts for the
-whole bar. If a test destroys the bar itself, that line ends with words such as "destroyed by tensile
-at line 16" in place of "left of the bar".
+the one that needs the longest bar, and the table is its *cutting list*. Each row gives a piece,
+what the saw took, and what's left of the steel that it was cut from. The closing line accounts for
+the whole bar. If a test destroys the bar itself, that line ends with words such as "destroyed by
+tensile at line 16" in place of "left of the bar".
 
-There are longer plans in examples/. acceptance.plan has heat treatments, blanks.plan has the program
-work out some lengths, and mistakes.plan has three problems.
+There are longer plans in examples/. acceptance.plan has heat treatments, blanks.plan has the
+program work out some lengths, and mistakes.plan has three problems.
 
 ## Writing a plan
 A plan has its declarations first, and then its steps, one to a line. Lengths are in millimetres,
@@ -87,8 +87,8 @@ A piece is *spent* once it's destroyed, used up, or found too short for a cut. A
 is a problem, and changes nothing, so a test can't destroy a bar that's already spent.
 
 ### Comments and names
-`# ` starts a comment, and a name can't have a `#` in it. The forms below are refused, with advice on
-what to write, since they could hide steel that the plan needs.
+`# ` starts a comment, and a name can't have a `#` in it. The forms below are refused, with advice
+on what to write, since they could hide steel that the plan needs.
 
 | Refused | Example | Write instead |
 |-|-|-|
@@ -158,9 +158,9 @@ To get the list for any branch, give `--failed` the numbers of the `run` lines t
 difference. Each number has to be that of a `run` line which the branch reaches, with or without an
 `if failed`. Otherwise the command is refused, and names the lowest wrong number.
 
-The rest of the report and the exit code stay the same. The list is for the bar that was checked, and
-blanks keep their lengths. It says `No cuts.` if the branch has none. It's printed even if the plan
-has problems, since a bar that's too short for the worst branch may do for yours. With
+The rest of the report and the exit code stay the same. The list is for the bar that was checked,
+and blanks keep their lengths. It says `No cuts.` if the branch has none. It's printed even if the
+plan has problems, since a bar that's too short for the worst branch may do for yours. With
 `--bar 300 --failed 11`, the first plan's report ends like this:
 
     Cutting list when tensile fails at line 11:
@@ -181,8 +181,8 @@ have to choose which test gets its steel.
 
 All of your branch's problems come last, even those already shown above. They're in the order that
 the branch meets them, a piece's length before its condition, and have that branch's own lengths,
-histories and lines. Steps on a piece that couldn't be cut aren't checked, here or in the rest of the
-report.
+histories and lines. Steps on a piece that couldn't be cut aren't checked, here or in the rest of
+the report.
 
 ## What's proved
 The proofs cover the answers that are worked out once a plan and its options have been accepted.
@@ -192,22 +192,22 @@ src/rules.stet says what a branch is and what each step does, and src/guarantees
   original length. So does the whole bar after all the cuts of a list. The rest of the bar counts as
   destroyed just when a destructive test is run on it before it's spent.
 - **The verdict is exact.** A plan passes just when it works on every branch, and a check exits with
-  0 only if it passed. A line is reported for a piece and a kind of problem just when some branch has
-  that problem.
-- **A plan that passes is safe on every branch.** No destroyed specimen is used again. A piece has the
-  treatments that its parent had at the cut, and then just its own. Each test gets a piece with a
-  length and a condition that it accepts.
+  0 only if it passed. A line is reported for a piece and a kind of problem just when some branch
+  has that problem.
+- **A plan that passes is safe on every branch.** No destroyed specimen is used again. A piece has
+  the treatments that its parent had at the cut, and then just its own. Each test gets a piece with
+  a length and a condition that it accepts.
 - **The shortest bar is the shortest.** It never runs short on any branch, though a piece that's cut
   from it may. Any shorter bar runs short on the worst branch, so the plan doesn't pass with it.
-- **A blank is just long enough.** Once cut, it never runs short. It's never below its stated minimum,
-  and unless that sets its length, any shorter blank runs short. Working out the blanks changes
-  nothing else in the plan.
+- **A blank is just long enough.** Once cut, it never runs short. It's never below its stated
+  minimum, and unless that sets its length, any shorter blank runs short. Working out the blanks
+  changes nothing else in the plan.
 - **A worst branch is a real branch.** A test fails on it only if passing there would need less of
   that bar or blank.
 - **`--failed` follows the branch that you name,** and doesn't change the verdict. Its list has that
   branch's cuts, in order, each with its line, parent, length and condition. A cut is left out, and
-  counted as such, just when its parent is too short, spent or not there. The problems under the list
-  are just that branch's, by line, piece and kind. If there are none, no cut is left out.
+  counted as such, just when its parent is too short, spent or not there. The problems under the
+  list are just that branch's, by line, piece and kind. If there are none, no cut is left out.
 
 ## What's only tested
 - Reading plans and options, deciding what to refuse, printing the answers and choosing among the
