@@ -40,6 +40,7 @@ pub proof fn checker_agrees_with_sizing(of: Plan, bar: PositiveLength) {
       prove every results: Results {
         not has_shortage(steps_taken(of, results.outcomes), of.saw, bar)
       } by {
+        // The sizing says that the bar never runs short, and this puts that in the checker's terms.
         running_short_is_an_issue(of, bar, results.outcomes)
       }
 
